@@ -1,0 +1,68 @@
+// The books of one shard. They move from node to node as a whole, so a new owner knows which
+// records were already accepted and which cycles were already invoiced.
+import ./usage { AccountId, Cycle, Invoice, Record, RecordId, invoice_for }
+
+// The accounts from `first` up to, but not including, `end`.
+pub data Accounts { first: AccountId, end: AccountId } where 0 <= first <= end
+
+pub fn Accounts.has(self, account: AccountId) -> Bool { @first <= account < @end }
+
+pub type Ledger {
+  pub readonly accounts: Accounts,
+  pub readonly open_cycle: Cycle = 0,  // the first cycle that hasn't been invoiced
+  pub readonly unbilled: List<Record> = [],
+
+  // Ids stay here after they're billed, since a repeat of a message may come at any time.
+  pub readonly accepted: Set<RecordId> = Set(),
+}
+
+pub fn Ledger.new(accounts: Accounts) -> Ledger { Ledger { accounts } }
+
+// Keeps a record for billing, unless it's a repeat.
+pub fn Ledger.accept(edit self, record: Record) {
+  require @accounts.has(record.account)
+
+  if @accepted.has(record.id) { return }
+  @accepted.add(record.id)
+  @unbilled.push(record)
+}
+
+// Returns each account's invoice for the open cycle. An owner that's behind with its invoices may
+// hold records from later cycles, and those wait for their own.
+pub fn Ledger.invoices(self) -> List<Invoice> {
+  claim result.size == @accounts.end - @accounts.first
+  claim every at, invoice in result {
+    invoice.account == @accounts.first + at
+      and invoice.cycle == @open_cycle
+      and invoice.is_consistent()
+  }
+
+  claim every invoice in result {
+    every record: Record {
+      invoice.times_listed(record)
+        == if record.account == invoice.account and record.cycle <= @open_cycle {
+          @unbilled.count_of(record)
+        } else {
+          0
+        }
+    }
+  }
+
+  due = @unbilled.filter(record => record.cycle <= @open_cycle).group_by(record => record.account)
+  List.filled_by(@accounts.end - @accounts.first, at => {
+    account = @accounts.first + at
+    invoice_for(account, @open_cycle, due.get(account) else [])
+  })
+}
+
+// Drops the records that `invoices` lists, and opens the next cycle.
+pub fn Ledger.close_cycle(edit self) {
+  claim every record: Record {
+    @unbilled.count_of(record)
+      == if record.cycle <= old @open_cycle { 0 } else { (old @unbilled).count_of(record) }
+  }
+
+  closed = @open_cycle
+  @unbilled.retain(record => record.cycle > closed)
+  @open_cycle += 1
+}
