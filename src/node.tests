@@ -1,0 +1,45 @@
+import ./samples { record }
+
+// Node 0 starts with shards 0 and 2, and node 1 with shards 1 and 3. Each shard has one account.
+const small = Layout { nodes: 2, shards: 4, accounts: 4, cycle_length: 1m }
+
+fn fresh(id: Int) -> Node { Node(NodeId(id), small, first_state(NodeId(id), small)) }
+
+// Returns the account and cycle of each invoice that the effects save.
+fn invoiced(effects: [Effect]) -> List<(Int, Int)> {
+  effects.flat_map(effect => match effect {
+    :save(_, :close_cycle(invoices)) => invoices.map(invoice => (invoice.account, invoice.cycle))
+    else => []
+  })
+}
+
+test "a record is saved before it's acknowledged" {
+  var node = fresh(0)
+  usage = record(1, account: 2)
+  expect node.receive(:submit(usage))
+    == [:save(ShardId(2), :accept(usage)), :send(:to_sender(0, :acknowledge(usage.id)))]
+}
+
+test "a cycle is invoiced when it ends, and missed cycles are caught up in order" {
+  var node = fresh(0)
+  expect node.tick(1m - 1ms).is_empty()
+  expect invoiced(node.tick(1m)) == [(0, 0), (2, 0)]
+  expect node.tick(1m).is_empty()
+  expect invoiced(node.tick(3m)) == [(0, 1), (0, 2), (2, 1), (2, 2)]
+}
+
+test "a move is saved before it's offered, and offered again after a restart" {
+  var giver = fresh(0), receiver = fresh(1)
+  [:save(_, :release(_)), :send(offer)] =
+    giver.move_shard(ShardId(0), NodeId(1)) else panic("no move")
+
+  var restarted = Node(NodeId(0), small, giver.shards)
+  expect restarted.tick(1s) == [:send(offer)]
+
+  :to_node(_, message) = offer else panic("not for a node")
+  [:save(_, :adopt(_)), :send(:to_node(to, confirm))] =
+    receiver.receive(message) else panic("not adopted")
+  expect to == NodeId(0) and receiver.owns(ShardId(0))
+  expect restarted.receive(confirm) == [:save(ShardId(0), :drop_ledger)]
+  expect restarted.tick(2s).is_empty()
+}
