@@ -18,6 +18,7 @@ pub type Violation =
   | missing_invoice(AccountId, Cycle)
   | two_owners(ShardId)
   | no_owner(ShardId)
+  | never_settled
 
 Violation is Shown {
   fn text(self) -> Text {
@@ -35,6 +36,7 @@ Violation is Shown {
       :missing_invoice(account, cycle) => "account {account} has no invoice for cycle {cycle}"
       :two_owners(shard) => "shard {Int(shard)} had two owners at once"
       :no_owner(shard) => "shard {Int(shard)} was left with no owner"
+      :never_settled => "the cluster still had work to do, long after the faults had cleared"
     }
   }
 }

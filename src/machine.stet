@@ -2,7 +2,7 @@
 // nothing but what's on that disk.
 import ./custody { Custody, NodeId }
 import ./dice { Dice }
-import ./layout { Layout }
+import ./layout { Layout, ShardId }
 import ./node { Effect, Node, first_state }
 import ./usage { Invoice }
 
@@ -33,6 +33,8 @@ pub fn Machine.new(id: NodeId, layout: Layout) -> Machine {
 }
 
 pub fn Machine.is_up(self) -> Bool { @node is not none }
+
+pub fn Machine.is_serving(self, shard: ShardId) -> Bool { @node is some(node) and node.owns(shard) }
 
 // It's up, and all that its node has done is saved and sent.
 pub fn Machine.is_idle(self) -> Bool { @is_up() and @queue.is_empty() }

@@ -1,0 +1,29 @@
+// All that decides how a simulation goes.
+import ./custody { NodeId }
+import ./layout { Count, Layout, ShardId }
+import ./network { Weather }
+import ./workload { Demand }
+
+pub data PlannedMove { shard: ShardId, to: NodeId, time: Duration }
+pub data PlannedCrash { node: NodeId, time: Duration, downtime: Duration }
+
+pub data Scenario {
+  seed: Int,
+  layout: Layout,
+  cycles: Count,  // how many cycles have usage
+  demand: Demand,
+  weather: Weather = Weather {},
+  moves: List<PlannedMove> = [],
+  crashes: List<PlannedCrash> = [],
+}
+
+pub fn Scenario.usage_end(self) -> Duration { @layout.cycle_length * @cycles }
+
+// No fault begins after this. It's past the end of the usage, so that the last close has faults
+// too.
+pub fn Scenario.faults_end(self) -> Duration {
+  var end = @usage_end() + 5s
+  for move in @moves { end = max(end, move.time) }
+  for crash in @crashes { end = max(end, crash.time) }
+  end
+}

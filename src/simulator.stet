@@ -1,0 +1,208 @@
+// Runs a scenario in simulated time. Usage and faults go on for the scenario's cycles. Then the
+// faults clear, and the run continues until the cluster has nothing left to do.
+import ./agenda { Agenda }
+import ./audit { Audit, Violation }
+import ./custody { Custody, NodeId }
+import ./dice { Dice }
+import ./layout { ShardId }
+import ./machine { Issued, Machine }
+import ./messages { Packet }
+import ./network { Network, Traffic }
+import ./node { Effect, Node }
+import ./scenario { Scenario }
+import ./sender { Sender }
+import ./usage { Cycle }
+import ./workload { Usage, Workload }
+
+const tick_interval = 500ms
+
+pub data Counts { records: Int = 0, redirects: Int = 0, moves: Int = 0, crashes: Int = 0 }
+
+pub data Outcome {
+  ended_at: Duration,
+  invoices: List<Issued>,  // from every node's disk, by account and then by cycle
+  counts: Counts,
+  traffic: Traffic,
+  violations: List<Violation>,
+}
+
+type Happening =
+  | tick
+  | usage(Usage)
+  | arrival(Packet)
+  | effects_ready(NodeId)
+  | move(ShardId, to: NodeId)
+  | crash(NodeId, downtime: Duration)
+  | restart(NodeId)
+  | clear_up
+
+type Simulation {
+  scenario: Scenario,
+  now: Duration = 0s,
+  agenda: Agenda<Happening> = Agenda.new(),
+  workload: Workload,
+  senders: List<Sender>,
+  network: Network,
+  machines: List<Machine>,
+  disk_dice: Dice,
+  down_until: List<Duration>,  // by node
+  quiet_at: Duration,  // when the last crash is over and the last delayed message has arrived
+  moves_to_ask: Int,  // how many of the planned moves no owner has been asked for yet
+  audit: Audit,
+  counts: Counts = Counts {},
+}
+
+pub fn run(scenario: Scenario) -> Outcome {
+  var simulation = Simulation(scenario)
+  loop {
+    (time, happening) = simulation.agenda.pop() else panic("a tick is always on the agenda")
+    simulation.now = time
+    if happening is :tick and time > simulation.quiet_at {
+      if simulation.is_settled() { return simulation.finish([]) }
+      if time > simulation.deadline() { return simulation.finish([:never_settled]) }
+    }
+
+    simulation.perform(happening)
+  }
+}
+
+fn Simulation.new(scenario: Scenario) -> Simulation {
+  (seed, layout) = (scenario.seed, scenario.layout)
+  var simulation = Simulation {
+    scenario,
+    workload: Workload(seed, layout, scenario.demand),
+    senders: List.filled_by(scenario.demand.senders, id => Sender(id, layout)),
+    network: Network(Dice(seed, :network), scenario.weather),
+    machines: List.filled_by(layout.nodes, id => Machine(NodeId(id), layout)),
+    disk_dice: Dice(seed, :disks),
+    down_until: List.filled(layout.nodes, 0s),
+    quiet_at: scenario.faults_end() + scenario.weather.longest_trip(),
+    moves_to_ask: scenario.moves.size,
+    audit: Audit(layout),
+  }
+
+  simulation.agenda.add(0s, :tick)
+  simulation.schedule_usage()
+  for move in scenario.moves { simulation.agenda.add(move.time, :move(move.shard, move.to)) }
+  for crash in scenario.crashes {
+    simulation.agenda.add(crash.time, :crash(crash.node, crash.downtime))
+  }
+
+  simulation.agenda.add(scenario.faults_end(), :clear_up)
+  simulation
+}
+
+fn Simulation.perform(edit self, take happening: Happening) {
+  now = @now
+  match take happening {
+    :tick => @tick()
+    :usage(usage) => @submit(usage)
+    :arrival(:to_node(id, message)) => @on_node(id, node => node.receive(message))
+    :arrival(:to_sender(id, message)) => @send_all(@senders[id].receive(message, now))
+    :effects_ready(id) => @carry_out(id, @machines[Int(id)].complete(now))
+    :move(shard, to) => @move(shard, to)
+    :crash(id, downtime) => @crash(id, downtime)
+    :restart(id) => @restart(id)
+    :clear_up => @network.clear_up()
+  }
+}
+
+fn Simulation.tick(edit self) {
+  now = @now
+  for id in 0..@machines.size { @on_node(NodeId(id), node => node.tick(now)) }
+  for id in 0..@senders.size { @send_all(@senders[id].tick(now)) }
+  @agenda.add(now + tick_interval, :tick)
+}
+
+fn Simulation.schedule_usage(edit self) {
+  usage = @workload.next()
+  if usage.time < @scenario.usage_end() { @agenda.add(usage.time, :usage(usage)) }
+}
+
+fn Simulation.submit(edit self, usage: Usage) {
+  (record, packet) = @senders[usage.sender].submit(usage.account, usage.units, @now)
+  @audit.note_usage(record)
+  @counts.records += 1
+  @send(packet)
+  @schedule_usage()
+}
+
+fn Simulation.on_node(edit self, id: NodeId, act: fn(edit Node) -> List<Effect>) {
+  ready_at = @machines[Int(id)].run(@now, edit @disk_dice, act) else return
+  @agenda.add(ready_at, :effects_ready(id))
+}
+
+// Takes the effects that a machine has completed out into the world.
+fn Simulation.carry_out(edit self, id: NodeId, take effects: List<Effect>) {
+  for effect in take effects {
+    @audit.note_effect(id, effect, @now)
+    if effect is :save(_, :adopt(_)) { @counts.moves += 1 }
+    if effect is :send(:to_sender(_, :redirect(_, _))) { @counts.redirects += 1 }
+    if take effect is :send(packet) { @send(packet) }
+  }
+}
+
+fn Simulation.send(edit self, packet: Packet) {
+  for trip in @network.send() { @agenda.add(@now + trip, :arrival(packet)) }
+}
+
+fn Simulation.send_all(edit self, packets: [Packet]) {
+  for packet in packets { @send(packet) }
+}
+
+// Asks the shard's owner to move it. If no running node owns it just now, it asks again later.
+fn Simulation.move(edit self, shard: ShardId, to: NodeId) {
+  if @running_owner(shard) is some(owner) {
+    @on_node(owner, node => node.move_shard(shard, to))
+    @moves_to_ask -= 1
+  } else {
+    @agenda.add(@now + tick_interval, :move(shard, to))
+  }
+}
+
+fn Simulation.running_owner(self, shard: ShardId) -> NodeId? {
+  NodeId(try @machines.find_where(machine => machine.is_serving(shard)))
+}
+
+// Crashes may overlap, and then the node is down until the last of them is over.
+fn Simulation.crash(edit self, id: NodeId, downtime: Duration) {
+  back_at = @now + downtime
+  @down_until[Int(id)] = max(@down_until[Int(id)], back_at)
+  @quiet_at = max(@quiet_at, back_at)
+  @agenda.add(back_at, :restart(id))
+  if not @machines[Int(id)].is_up() { return }
+
+  @carry_out(id, @machines[Int(id)].crash(@now, edit @disk_dice))
+  @counts.crashes += 1
+}
+
+fn Simulation.restart(edit self, id: NodeId) {
+  if @machines[Int(id)].is_up() or @now < @down_until[Int(id)] { return }
+  @machines[Int(id)].restart()
+}
+
+fn Simulation.is_settled(self) -> Bool {
+  cycle = @scenario.layout.cycle_at(@now)
+  @moves_to_ask == 0 and @senders.all(sender => sender.is_idle()) and @machines.all(machine => {
+    machine.is_idle() and machine.saved.all(custody => has_no_work(custody, cycle))
+  })
+}
+
+fn has_no_work(custody: Custody, cycle: Cycle) -> Bool {
+  ledger = custody.ledger else return true
+  custody.is_owner() and ledger.open_cycle == cycle and ledger.unbilled.is_empty()
+}
+
+// A sound cluster needs seconds for its retries and redirects, and then one close for the late
+// records. This allows much more than that.
+fn Simulation.deadline(self) -> Duration {
+  layout = @scenario.layout
+  @quiet_at + 1m + 1s * layout.nodes + layout.cycle_length * 2
+}
+
+fn Simulation.finish(self, troubles: [Violation]) -> Outcome {
+  var invoices = @machines.flat_map(machine => machine.invoices)
+  invoices.sort_by(issued => (issued.invoice.account, issued.invoice.cycle))
+  violations = @audit.verdict(@scenario.layout.cycle_at(@now)) + troubles
+  Outcome { ended_at: @now, invoices, counts: @counts, traffic: @network.traffic, violations }
+}

@@ -1,0 +1,94 @@
+import ./layout { Layout }
+import ./network { Weather }
+import ./scenario { PlannedCrash, PlannedMove }
+import ./workload { Demand }
+
+// Shard 0 has accounts 0 and 1, and starts on node 0.
+fn small(seed: Int) -> Scenario {
+  Scenario {
+    seed,
+    layout: Layout { nodes: 3, shards: 3, accounts: 6, cycle_length: 3s },
+    cycles: 2,
+    demand: Demand { senders: 2, rate: 10, hot_share: 0 },
+  }
+}
+
+const bad_weather = Weather { loss: 30, repeat: 30, delay: 30, max_delay: 4s }
+
+// Checks the invoices on the disks against the scenario's usage, without the audit's help.
+fn expect_sound(scenario: Scenario, outcome: Outcome) {
+  expect outcome.violations == []
+
+  var unbilled = List.filled(scenario.layout.accounts, 0)
+  var workload = Workload(scenario.seed, scenario.layout, scenario.demand)
+  loop {
+    usage = workload.next()
+    if usage.time >= scenario.usage_end() { break }
+    unbilled[usage.account] += usage.units
+  }
+
+  cycles = outcome.ended_at / scenario.layout.cycle_length
+  expect cycles >= scenario.cycles and outcome.invoices.size == scenario.layout.accounts * cycles
+  for at, issued in outcome.invoices {
+    expect (issued.invoice.account, issued.invoice.cycle) == (at / cycles, at % cycles)
+    unbilled[issued.invoice.account] -= issued.invoice.total
+  }
+
+  expect unbilled.all(units => units == 0)
+}
+
+test "all usage is billed once, over a bad network" (seed: Int) {
+  scenario = Scenario { ..small(seed), weather: bad_weather }
+  expect_sound(scenario, run(scenario))
+}
+
+test "records that go to a former owner are billed by the new one" {
+  scenario = Scenario {
+    ..small(1),
+    moves: [PlannedMove { shard: ShardId(0), to: NodeId(2), time: 1s }],
+  }
+
+  outcome = run(scenario)
+  expect_sound(scenario, outcome)
+  expect outcome.counts.moves == 1 and outcome.counts.redirects >= 2
+  expect outcome.invoices[0].node == NodeId(2)
+}
+
+test "usage that no message could deliver is billed late, once the network clears" {
+  scenario = Scenario { ..small(1), weather: Weather { loss: 100 } }
+  outcome = run(scenario)
+  expect_sound(scenario, outcome)
+  expect outcome.invoices.all(issued => issued.invoice.lines.all(line => line.is_late))
+}
+
+// A move takes up to 100ms, so these times put the close and the crash in each of its steps.
+test "a move and a crash that straddle the close leave one invoice per account" {
+  move_at = 3s + 20ms * each(-4..2)
+  crash_at = move_at + 15ms * each(0..7)
+  victims = each([0, 0], [1, 1], [0, 1])
+  scenario = Scenario {
+    ..small(crash_at.ms()),
+    moves: [PlannedMove { shard: ShardId(0), to: NodeId(1), time: move_at }],
+    crashes: victims.map(node => PlannedCrash { node: NodeId(node), time: crash_at, downtime: 4s }),
+  }
+
+  expect_sound(scenario, run(scenario))
+}
+
+test "a node stays down until the last of its overlapping crashes is over" {
+  crashes = [(1s, 20s), (2s, 1s)].map(((time, downtime)) => PlannedCrash {
+    node: NodeId(0),
+    time,
+    downtime,
+  })
+
+  scenario = Scenario { ..small(1), crashes }
+  outcome = run(scenario)
+  expect_sound(scenario, outcome)
+  expect outcome.counts.crashes == 1 and outcome.invoices[0].time >= 21s
+}
+
+test "a seed repeats its run exactly" (seed: Int) {
+  scenario = Scenario { ..small(seed), weather: bad_weather }
+  expect run(scenario) == run(scenario)
+}
