@@ -12,7 +12,9 @@ pub data Weather {
 const min_latency = 1ms
 const max_latency = 20ms
 
-pub fn Weather.longest_trip(self) -> Duration { max_latency + @max_delay }
+pub fn Weather.longest_trip(self) -> Duration {
+  if @delay == 0 { max_latency } else { max_latency + @max_delay }
+}
 
 pub data Traffic { sent: Int = 0, lost: Int = 0, repeated: Int = 0, delayed: Int = 0 }
 

@@ -22,7 +22,7 @@ pub fn Scenario.usage_end(self) -> Duration { @layout.cycle_length * @cycles }
 // No fault begins after this. It's past the end of the usage, so that the last close has faults
 // too.
 pub fn Scenario.faults_end(self) -> Duration {
-  var end = @usage_end() + 5s
+  var end = @usage_end() + 1s
   for move in @moves { end = max(end, move.time) }
   for crash in @crashes { end = max(end, crash.time) }
   end

@@ -1,0 +1,57 @@
+// The command line, and the scenario that it describes.
+import cli
+import ./dice { Percent }
+import ./layout { Count, CycleLength, Layout }
+import ./network { Weather }
+import ./scenario { Scenario }
+import ./workload { Demand }
+
+pub table Preset | loss: Percent | repeat: Percent | delay: Percent {
+  calm           | 0             | 0               | 0
+  lossy          | 20            | 20              | 20
+}
+
+pub type Command =
+  | run  // summarize each cycle's invoices, and audit them
+
+// Simulates a cluster of billing nodes that hand shards of accounts to each other.
+pub data Options {
+  command: Command,
+  seed: Int = 1,                   // the same seed and options give the same run
+  scenario: Preset = :lossy,       // which faults happen
+  nodes: Count = 4,                // billing nodes
+  shards: Count = 16,              // groups of accounts that move together
+  accounts: Count = 48,            // customer accounts
+  senders: Count = 3,              // sources of usage records
+  cycles: Count = 4,               // billing cycles that have usage
+  cycle_length: CycleLength = 1m,  // in simulated time
+  rate: Count = 40,                // usage records each second
+  hot: Percent = 50,               // percent of the records that go to three hot accounts
+  loss: Percent?,                  // percent of messages that are lost, in place of the scenario's
+  repeat: Percent?,                // percent that arrive twice, in place of the scenario's
+  delay: Percent?,                 // percent that are held up, in place of the scenario's
+  max_delay: Duration = 5s,        // the longest that a message is held up
+}
+
+// Simulates a cluster of billing nodes that hand shards of accounts to each other.
+pub Options is cli.Cli { command as "COMMAND", scenario as "--scenario" }
+
+pub fn Options.to_scenario(self) -> Scenario {
+  Scenario {
+    seed: @seed,
+    layout: Layout {
+      nodes: @nodes,
+      shards: @shards,
+      accounts: @accounts,
+      cycle_length: @cycle_length,
+    },
+    cycles: @cycles,
+    demand: Demand { senders: @senders, rate: @rate, hot_share: @hot },
+    weather: Weather {
+      loss: @loss else @scenario.loss,
+      repeat: @repeat else @scenario.repeat,
+      delay: @delay else @scenario.delay,
+      max_delay: @max_delay,
+    },
+  }
+}
