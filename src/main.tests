@@ -25,9 +25,9 @@ test "run prints a summary" with scenarios {
   with_tool(() => {
     expect run_command("run --scenario calm {tiny}") == CommandResult {
       stdout: """
-        cycle  invoices  records  late  units
-            0         2        4     0    245
-            1         2        4     0     79
+        cycle  invoices  records  late  units  busiest node
+            0         2        4     0    245           75%
+            1         2        4     0     79           75%
 
         usage     8 records, 0 redirects from nodes that weren't the owner
         messages  16 sent, 0 lost, 0 repeated, 0 delayed

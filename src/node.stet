@@ -1,5 +1,6 @@
 // The rules that a billing node follows. They use no clock, disk or network: each call is given
 // what happened, and returns what to do about it.
+import ./balancer { Balancer }
 import ./custody { Change, Custody, Event, NodeId, Reply }
 import ./layout { Layout, ShardId }
 import ./ledger { Ledger }
@@ -9,7 +10,7 @@ import ./messages { Packet, ToNode }
 // it are on the disk. That includes the saves from earlier calls.
 pub type Effect = save(ShardId, Change) | send(Packet)
 
-pub type Node { id: NodeId, layout: Layout, pub readonly shards: List<Custody> }
+pub type Node { id: NodeId, layout: Layout, pub readonly shards: List<Custody>, balancer: Balancer }
 
 // What's on a node's disk before it first starts.
 pub fn first_state(id: NodeId, layout: Layout) -> List<Custody> {
@@ -22,7 +23,7 @@ pub fn first_state(id: NodeId, layout: Layout) -> List<Custody> {
 // Starts a node from what it saved. There's no recovery step, since `tick` finds any work that a
 // crash interrupted.
 pub fn Node.new(id: NodeId, layout: Layout, take saved: List<Custody>) -> Node {
-  Node { id, layout, shards: saved }
+  Node { id, layout, shards: saved, balancer: Balancer(id) }
 }
 
 pub fn Node.owns(self, shard: ShardId) -> Bool { @shards[Int(shard)].is_owner() }
@@ -32,6 +33,10 @@ pub fn Node.receive(edit self, take message: ToNode) -> List<Effect> {
     :submit(record) => @handle(@layout.shard_of(record.account), :submitted(record))
     :offer(shard, offer) => @handle(shard, :offered(offer))
     :confirm(shard, epoch) => @handle(shard, :confirmed(epoch))
+    :load(load) => {
+      @balancer.note_load(load)
+      []
+    }
   }
 }
 
@@ -41,7 +46,8 @@ pub fn Node.move_shard(edit self, shard: ShardId, to: NodeId) -> List<Effect> {
   @handle(shard, :move_wanted(to)) + @handle(shard, :offer_due)
 }
 
-// Invoices every cycle that has ended, and repeats every offer that hasn't been confirmed.
+// Invoices every cycle that has ended, repeats every offer that hasn't been confirmed, and
+// rebalances.
 pub fn Node.tick(edit self, now: Duration) -> List<Effect> {
   var effects = List<Effect>()
   last_ended = @layout.cycle_at(now) - 1
@@ -56,7 +62,18 @@ pub fn Node.tick(edit self, now: Duration) -> List<Effect> {
     effects.append(@handle(ShardId(at), :offer_due))
   }
 
-  effects
+  effects + @rebalance(now)
+}
+
+fn Node.rebalance(edit self, now: Duration) -> List<Effect> {
+  match @balancer.tick(now) {
+    some(:announce(load)) => {
+      others = List.filled_by(@layout.nodes, id => NodeId(id)).filter(id => id != @id)
+      others.map(id => Effect.send(:to_node(id, :load(load))))
+    }
+    some(:give(move)) => @move_shard(move.shard, move.to)
+    none => []
+  }
 }
 
 // Every change to a shard is made here.
@@ -65,6 +82,8 @@ fn Node.handle(edit self, shard: ShardId, event: Event) -> List<Effect> {
   var effects = List<Effect>()
   if reaction.change is some(change) {
     @shards[Int(shard)].apply(change)
+    if change is :accept(_) { @balancer.note_record(shard) }
+    if change is :release(_) | :adopt(_) { @balancer.note_move() }
     effects.push(:save(shard, change))
   }
 

@@ -6,17 +6,18 @@ import ./usage { Invoice }
 fn late_count(invoice: Invoice) -> Int { invoice.lines.count(line => line.is_late) }
 
 pub fn summary(outcome: Outcome) -> Text {
-  var rows: List<List<Text>> = [["cycle", "invoices", "records", "late", "units"]]
+  var rows: List<List<Text>> = [["cycle", "invoices", "records", "late", "units", "busiest node"]]
   for cycle, group in outcome.invoices.group_by(issued => issued.invoice.cycle) {
     records = group.sum(issued => issued.invoice.lines.size)
     late = group.sum(issued => late_count(issued.invoice))
     units = group.sum(issued => issued.invoice.total)
-    rows.push(["{cycle}", "{group.size}", "{records}", "{late}", "{units}"])
+    busiest = outcome.counts.busiest_share(cycle).map(share => "{share}%") else "-"
+    rows.push(["{cycle}", "{group.size}", "{records}", "{late}", "{units}", busiest])
   }
 
   (counts, traffic) = (outcome.counts, outcome.traffic)
   """
-    {unicode.format_table(rows, [:right; 5])}
+    {unicode.format_table(rows, [:right; 6])}
     usage     {counts.records} records, {counts.redirects} redirects from nodes that weren't the owner
     messages  {traffic.sent} sent, {traffic.lost} lost, {traffic.repeated} repeated, {traffic.delayed} delayed
     cluster   {counts.moves.with_noun("move", "moves")}, {counts.crashes.with_noun("crash", "crashes")}, ended at {outcome.ended_at}

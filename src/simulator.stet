@@ -16,7 +16,20 @@ import ./workload { Usage, Workload }
 
 const tick_interval = 500ms
 
-pub data Counts { records: Int = 0, redirects: Int = 0, moves: Int = 0, crashes: Int = 0 }
+pub data Counts {
+  records: Int = 0,
+  redirects: Int = 0,
+  moves: Int = 0,
+  crashes: Int = 0,
+  // how many records each node took during each cycle
+  accepted: Map<Cycle, Map<NodeId, Int>> = Map(),
+}
+
+// Returns the percentage of the records accepted during a cycle that the busiest node took.
+pub fn Counts.busiest_share(self, cycle: Cycle) -> Int? {
+  loads = (try @accepted.get(cycle)).values()
+  (try loads.max()) * 100 / loads.sum()
+}
 
 pub data Outcome {
   ended_at: Duration,
@@ -136,9 +149,18 @@ fn Simulation.on_node(edit self, id: NodeId, act: fn(edit Node) -> List<Effect>)
 fn Simulation.carry_out(edit self, id: NodeId, take effects: List<Effect>) {
   for effect in take effects {
     @audit.note_effect(id, effect, @now)
-    if effect is :save(_, :adopt(_)) { @counts.moves += 1 }
-    if effect is :send(:to_sender(_, :redirect(_, _))) { @counts.redirects += 1 }
+    @count(id, effect)
     if take effect is :send(packet) { @send(packet) }
+  }
+}
+
+fn Simulation.count(edit self, id: NodeId, effect: Effect) {
+  match effect {
+    :save(_, :accept(_)) =>
+      @counts.accepted.get_or_insert(@scenario.layout.cycle_at(@now), Map()).increment(id)
+    :save(_, :adopt(_)) => @counts.moves += 1
+    :send(:to_sender(_, :redirect(_, _))) => @counts.redirects += 1
+    else => {}
   }
 }
 

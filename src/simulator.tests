@@ -92,3 +92,29 @@ test "a seed repeats its run exactly" (seed: Int) {
   scenario = Scenario { ..small(seed), weather: bad_weather }
   expect run(scenario) == run(scenario)
 }
+
+fn hot_accounts(scenario: Scenario) -> List<Int> {
+  var workload = Workload(scenario.seed, scenario.layout, scenario.demand), accounts = Set<Int>()
+  for _ in 0..100 { accounts.add(workload.next().account) }
+  accounts.keys()
+}
+
+test "two hot accounts that start on one node are parted by one move" {
+  layout = Layout { nodes: 3, shards: 6, accounts: 6, cycle_length: 40s }
+  demand = Demand { senders: 2, rate: 30, hot_share: 100 }
+  var tried = 0
+  for seed in 0..30 {
+    // Each account has a shard to itself, and starts on the node with its number, modulo 3.
+    scenario = Scenario { seed, layout, cycles: 1, demand }
+    hot = hot_accounts(scenario)
+    if hot.size != 3 or Set.of(hot.map(account => account % 3)).size != 2 { continue }
+
+    outcome = run(scenario)
+    expect_sound(scenario, outcome)
+    expect outcome.counts.moves == 1
+    expect outcome.counts.busiest_share(0) is some(share) and share < 50
+    tried += 1
+  }
+
+  expect tried >= 3
+}
