@@ -6,9 +6,15 @@ import ./network { Weather }
 import ./scenario { Scenario }
 import ./workload { Demand }
 
-pub table Preset | loss: Percent | repeat: Percent | delay: Percent {
-  calm           | 0             | 0               | 0
-  lossy          | 20            | 20              | 20
+pub type Interval = Duration where it >= 1ms, "must be at least 1ms"
+
+pub table Preset | loss: Percent | repeat: Percent | delay: Percent | crash_every: Interval?
+    | straddles: Bool {
+  calm     | 0  | 0  | 0  | none | false
+  lossy    | 20 | 20 | 20 | none | false
+  crashy   | 0  | 0  | 0  | 15s  | false
+  straddle | 0  | 0  | 0  | none | true
+  storm    | 20 | 20 | 20 | 15s  | true
 }
 
 pub type Command =
@@ -18,7 +24,7 @@ pub type Command =
 pub data Options {
   command: Command,
   seed: Int = 1,                   // the same seed and options give the same run
-  scenario: Preset = :lossy,       // which faults happen
+  scenario: Preset = :storm,       // which faults happen
   nodes: Count = 4,                // billing nodes
   shards: Count = 16,              // groups of accounts that move together
   accounts: Count = 48,            // customer accounts
@@ -31,6 +37,8 @@ pub data Options {
   repeat: Percent?,                // percent that arrive twice, in place of the scenario's
   delay: Percent?,                 // percent that are held up, in place of the scenario's
   max_delay: Duration = 5s,        // the longest that a message is held up
+  crash_every: Interval?,          // the average time between crashes, in place of the scenario's
+  max_downtime: Duration = 10s,    // the longest that a crashed node stays down
 }
 
 // Simulates a cluster of billing nodes that hand shards of accounts to each other.
@@ -53,5 +61,8 @@ pub fn Options.to_scenario(self) -> Scenario {
       delay: @delay else @scenario.delay,
       max_delay: @max_delay,
     },
+    crash_every: @crash_every else @scenario.crash_every,
+    max_downtime: @max_downtime,
+    straddles: @scenario.straddles,
   }
 }

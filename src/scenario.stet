@@ -13,6 +13,9 @@ pub data Scenario {
   cycles: Count,  // how many cycles have usage
   demand: Demand,
   weather: Weather = Weather {},
+  crash_every: Duration? = none,  // the average time between random crashes
+  max_downtime: Duration = 10s,
+  straddles: Bool = false,  // whether a move and a crash are aimed at each cycle's close
   moves: List<PlannedMove> = [],
   crashes: List<PlannedCrash> = [],
 }

@@ -16,6 +16,9 @@ import ./workload { Usage, Workload }
 
 const tick_interval = 500ms
 
+// About how long a move takes when nothing goes wrong: three saves and two messages.
+const move_time = 80ms
+
 pub data Counts {
   records: Int = 0,
   redirects: Int = 0,
@@ -47,6 +50,8 @@ type Happening =
   | move(ShardId, to: NodeId)
   | crash(NodeId, downtime: Duration)
   | restart(NodeId)
+  | random_crash
+  | straddle(Cycle)
   | clear_up
 
 type Simulation {
@@ -58,6 +63,7 @@ type Simulation {
   network: Network,
   machines: List<Machine>,
   disk_dice: Dice,
+  crash_dice: Dice,
   down_until: List<Duration>,  // by node
   quiet_at: Duration,  // when the last crash is over and the last delayed message has arrived
   moves_to_ask: Int,  // how many of the planned moves no owner has been asked for yet
@@ -88,6 +94,7 @@ fn Simulation.new(scenario: Scenario) -> Simulation {
     network: Network(Dice(seed, :network), scenario.weather),
     machines: List.filled_by(layout.nodes, id => Machine(NodeId(id), layout)),
     disk_dice: Dice(seed, :disks),
+    crash_dice: Dice(seed, :crashes),
     down_until: List.filled(layout.nodes, 0s),
     quiet_at: scenario.faults_end() + scenario.weather.longest_trip(),
     moves_to_ask: scenario.moves.size,
@@ -96,6 +103,8 @@ fn Simulation.new(scenario: Scenario) -> Simulation {
 
   simulation.agenda.add(0s, :tick)
   simulation.schedule_usage()
+  simulation.schedule_random_crash()
+  simulation.schedule_straddle(0)
   for move in scenario.moves { simulation.agenda.add(move.time, :move(move.shard, move.to)) }
   for crash in scenario.crashes {
     simulation.agenda.add(crash.time, :crash(crash.node, crash.downtime))
@@ -116,6 +125,8 @@ fn Simulation.perform(edit self, take happening: Happening) {
     :move(shard, to) => @move(shard, to)
     :crash(id, downtime) => @crash(id, downtime)
     :restart(id) => @restart(id)
+    :random_crash => @random_crash()
+    :straddle(cycle) => @straddle(cycle)
     :clear_up => @network.clear_up()
   }
 }
@@ -201,6 +212,56 @@ fn Simulation.crash(edit self, id: NodeId, downtime: Duration) {
 fn Simulation.restart(edit self, id: NodeId) {
   if @machines[Int(id)].is_up() or @now < @down_until[Int(id)] { return }
   @machines[Int(id)].restart()
+}
+
+fn Simulation.schedule_random_crash(edit self) {
+  average = @scenario.crash_every else return
+  time = @now + @crash_dice.time_between(1ms, average * 2)
+  if time < @scenario.faults_end() { @agenda.add(time, :random_crash) }
+}
+
+fn Simulation.random_crash(edit self) {
+  victim = @random_node()
+  @crash(victim, @random_downtime())
+  @schedule_random_crash()
+}
+
+fn Simulation.random_node(edit self) -> NodeId { NodeId(@crash_dice.below(@machines.size)) }
+
+fn Simulation.random_downtime(edit self) -> Duration {
+  @crash_dice.time_between(0s, @scenario.max_downtime)
+}
+
+// Nodes close a cycle on the first tick after its end.
+fn Simulation.schedule_straddle(edit self, cycle: Cycle) {
+  if not @scenario.straddles or cycle >= @scenario.cycles { return }
+  close = (@scenario.layout.cycle_length * (cycle + 1)).round_up(tick_interval)
+  @agenda.add(close + @crash_dice.time_between(-move_time, move_time / 4), :straddle(cycle))
+}
+
+// Starts a move as a cycle closes, and crashes its giver, its receiver or both partway through.
+fn Simulation.straddle(edit self, cycle: Cycle) {
+  @schedule_straddle(cycle + 1)
+  shards = List.filled_by(@scenario.layout.shards, at => ShardId(at))
+  movable = shards.filter_map(shard => (shard, try @running_owner(shard)))
+  if movable.is_empty() { return }
+
+  // A lone node has nowhere to move a shard, so it only crashes.
+  (shard, giver) = movable[@crash_dice.below(movable.size)]
+  others = @machines.size - 1
+  receiver = if others == 0 {
+    giver
+  } else {
+    NodeId((Int(giver) + 1 + @crash_dice.below(others)) % @machines.size)
+  }
+
+  @on_node(giver, node => node.move_shard(shard, receiver))
+
+  choices: List<List<NodeId>> = [[giver], [receiver], [giver, receiver]]
+  for victim in choices[@crash_dice.below(choices.size)] {
+    time = @now + @crash_dice.time_between(0s, move_time)
+    @agenda.add(time, :crash(victim, @random_downtime()))
+  }
 }
 
 fn Simulation.is_settled(self) -> Bool {

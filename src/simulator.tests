@@ -1,3 +1,4 @@
+import ./dice { Percent }
 import ./layout { Layout }
 import ./network { Weather }
 import ./scenario { PlannedCrash, PlannedMove }
@@ -117,4 +118,66 @@ test "two hot accounts that start on one node are parted by one move" {
   }
 
   expect tried >= 3
+}
+
+test "a straddle crashes a node at each close, in the middle of a move" {
+  var moves = 0
+  for seed in 0..10 {
+    scenario = Scenario { ..small(seed), straddles: true, max_downtime: 1s }
+    outcome = run(scenario)
+    expect_sound(scenario, outcome)
+    expect 2 <= outcome.counts.crashes <= 4
+    moves += outcome.counts.moves
+  }
+
+  // A move doesn't happen if its giver crashes before saving it.
+  expect 10 < moves < 20
+}
+
+type Few = Int where 1 <= it <= 5
+type Tenths = Int where 0 <= it <= 60
+
+data Shape {
+  nodes: Few,
+  shards: Few,
+  accounts: Few,
+  senders: Few,
+  cycles: Few,
+  cycle_tenths: Tenths,
+}
+
+data Faults {
+  loss: Percent,
+  repeat: Percent,
+  delay: Percent,
+  max_delay: Tenths,
+  crash_every: Tenths,
+  max_downtime: Tenths,
+}
+
+test "the rules hold for any small cluster, with every fault at once" (
+  seed: Int,
+  shape: Shape,
+  faults: Faults,
+  moves: List<(u8, u8, Tenths)>,
+) {
+  Shape { nodes, shards, accounts, senders, cycles, cycle_tenths } = shape
+  Faults { loss, repeat, delay, .. } = faults
+  scenario = Scenario {
+    seed,
+    layout: Layout { nodes, shards, accounts, cycle_length: 1s + 100ms * cycle_tenths },
+    cycles,
+    demand: Demand { senders, rate: 10, hot_share: 50 },
+    weather: Weather { loss, repeat, delay, max_delay: 100ms * faults.max_delay },
+    crash_every: 50ms + 100ms * faults.crash_every,
+    max_downtime: 100ms * faults.max_downtime,
+    straddles: true,
+    moves: moves.map(((shard, to, tenths)) => PlannedMove {
+      shard: ShardId(Int(shard) % shards),
+      to: NodeId(Int(to) % nodes),
+      time: 100ms * tenths,
+    }),
+  }
+
+  expect_sound(scenario, run(scenario))
 }
