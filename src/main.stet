@@ -4,6 +4,7 @@
 // rule, with 2 for a wrong command line, and with 3 if output was lost.
 import cli
 import io
+import ./listing
 import ./options { Options }
 import ./report
 import ./simulator
@@ -12,6 +13,7 @@ fn execute(chosen: Options) -> u8 {
   outcome = simulator.run(chosen.to_scenario())
   text = match chosen.command {
     :run => report.summary(outcome)
+    :invoices(wanted) => listing.text(outcome.invoices, wanted)
   }
 
   io.with_stdout(add => add(text))
@@ -22,5 +24,6 @@ fn execute(chosen: Options) -> u8 {
 
 fn main() -> u8 {
   chosen = cli.read<Options>("rebalancer") catch e { return cli.report(e) }
+  if chosen.mistake() is some(mistake) { return cli.report(cli.invalid("rebalancer", mistake)) }
   execute(chosen) catch e { io.report(3, "rebalancer: output was lost: {e}") }
 }

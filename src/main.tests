@@ -17,6 +17,7 @@ test "a wrong command line exits with 2, and says why" with scenarios {
     expect is_refused("run --cycle-length 0s", "must be at least 1s")
     expect is_refused("run --max-delay -1s", "--max-delay has to be a length of time")
     expect is_refused("run --scenario sunny", "--scenario")
+    expect is_refused("invoices --account 48", "--account must be below --accounts")
     expect run_command("--help").stdout.contains("usage")
   })
 }
@@ -36,6 +37,41 @@ test "run prints a summary" with scenarios {
 
         """,
     }
+  })
+}
+
+// This is the usage of the summary above, but losses make two of its records late.
+test "invoices lists them as a table, line by line, or as JSON" with scenarios {
+  command = "invoices --scenario calm --loss 30 {tiny}"
+  with_tool(() => {
+    expect run_command("{command} --account 0") == CommandResult {
+      stdout: """
+        account  cycle  records  late  total  node   issued
+              0      0        1     0     39     0   2.028s
+              0      1        2     0     33     0   4.022s
+              0      2        1     1     44     0   6.013s
+              0      3        0     0      0     0   8.024s
+              0      4        0     0      0     0  10.021s
+
+        """,
+    }
+
+    expect run_command("{command} --cycle 4 --lines") == CommandResult {
+      stdout: """
+        account 0, cycle 4, issued by node 0 at 10.021s
+          total                    0
+
+        account 1, cycle 4, issued by node 1 at 10.029s
+          record 0-1              50  late, from cycle 0
+          total                   50
+
+        """,
+    }
+
+    expect run_command("{command} --account 1 --cycle 4 --json").stdout
+      == `{"account":1,"cycle":4,"total":50,"node":1,"issued_ms":10029,"lines":`
+        + `[{"record":"0-1","used_in_cycle":0,"units":50,"late":true}]}`
+        + "\n"
   })
 }
 

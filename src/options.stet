@@ -18,7 +18,19 @@ pub table Preset | loss: Percent | repeat: Percent | delay: Percent | crash_ever
 }
 
 pub type Command =
-  | run  // summarize each cycle's invoices, and audit them
+  | run                // summarize each cycle's invoices, and audit them
+  | invoices(Listing)  // list the invoices
+
+pub type Index = Int where 0 <= it < 1 << 31
+
+pub data Listing {
+  account: Index?,  // only this account's
+  cycle: Index?,    // only this cycle's
+  lines: Bool,      // list each invoice's records
+  json: Bool,       // print each invoice and its records as a line of JSON
+}
+
+pub Listing is cli.Cli
 
 // Simulates a cluster of billing nodes that hand shards of accounts to each other.
 pub data Options {
@@ -65,4 +77,13 @@ pub fn Options.to_scenario(self) -> Scenario {
     max_downtime: @max_downtime,
     straddles: @scenario.straddles,
   }
+}
+
+// Says what's wrong, if an option names something that the cluster doesn't have.
+pub fn Options.mistake(self) -> LogLine? {
+  if @command is :invoices(listing) and listing.account is some(account) and account >= @accounts {
+    return "--account must be below --accounts"
+  }
+
+  none
 }

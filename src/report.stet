@@ -1,15 +1,12 @@
 // Words the outcome of a run.
 import unicode
 import ./simulator { Outcome }
-import ./usage { Invoice }
-
-fn late_count(invoice: Invoice) -> Int { invoice.lines.count(line => line.is_late) }
 
 pub fn summary(outcome: Outcome) -> Text {
   var rows: List<List<Text>> = [["cycle", "invoices", "records", "late", "units", "busiest node"]]
   for cycle, group in outcome.invoices.group_by(issued => issued.invoice.cycle) {
     records = group.sum(issued => issued.invoice.lines.size)
-    late = group.sum(issued => late_count(issued.invoice))
+    late = group.sum(issued => issued.invoice.late_count())
     units = group.sum(issued => issued.invoice.total)
     busiest = outcome.counts.busiest_share(cycle).map(share => "{share}%") else "-"
     rows.push(["{cycle}", "{group.size}", "{records}", "{late}", "{units}", busiest])

@@ -20,6 +20,8 @@ pub data Line { record: Record, is_late: Bool }
 
 pub data Invoice { account: AccountId, cycle: Cycle, lines: List<Line>, total: Int }
 
+pub fn Invoice.late_count(self) -> Int { @lines.count(line => line.is_late) }
+
 pub spec fn Invoice.times_listed(self, record: Record) -> Int {
   @lines.count(line => line.record == record)
 }
