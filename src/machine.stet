@@ -70,15 +70,16 @@ pub fn Machine.complete(edit self, now: Duration) -> List<Effect> {
   done
 }
 
-// Cuts the power. The disk finishes any number of the queued saves, in order, and those are
-// returned. Nothing more is sent.
-pub fn Machine.crash(edit self, now: Duration, edit dice: Dice) -> List<Effect> {
+// Cuts the power. The disk finishes any number of the queued saves, in order, and nothing more is
+// sent. It returns the saves that were finished, and how many were lost.
+pub fn Machine.crash(edit self, now: Duration, edit dice: Dice) -> (List<Effect>, Int) {
   @queue.retain(queued => queued.effect is :save(_, _))
   var done = List<Effect>()
   for _ in 0..dice.below(@queue.size + 1) { done.push(@complete_first(now)) }
+  lost = @queue.size
   @queue.clear()
   @node = none
-  done
+  (done, lost)
 }
 
 pub fn Machine.restart(edit self) {

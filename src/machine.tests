@@ -22,8 +22,8 @@ test "a crash keeps any number of the unfinished saves, and a restart has only t
   for seed in 0..40 {
     var machine = fresh(), dice = Dice(seed, :disks)
     for sequence in 0..3 { machine.submit(sequence, edit dice) }
-    kept = machine.crash(0s, edit dice)
-    expect kept.all(effect => effect is :save(_, _))
+    (kept, lost) = machine.crash(0s, edit dice)
+    expect kept.size + lost == 3 and kept.all(effect => effect is :save(_, _))
     expect machine.submit(9, edit dice) is none and machine.complete(1s).is_empty()
 
     machine.restart()

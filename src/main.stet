@@ -14,6 +14,7 @@ fn execute(chosen: Options) -> u8 {
   text = match chosen.command {
     :run => report.summary(outcome)
     :invoices(wanted) => listing.text(outcome.invoices, wanted)
+    :trace(wanted) => report.trace(outcome, wanted.shard)
   }
 
   io.with_stdout(add => add(text))

@@ -18,6 +18,11 @@ test "a wrong command line exits with 2, and says why" with scenarios {
     expect is_refused("run --max-delay -1s", "--max-delay has to be a length of time")
     expect is_refused("run --scenario sunny", "--scenario")
     expect is_refused("invoices --account 48", "--account must be below --accounts")
+    expect is_refused("trace --shard 16", "--shard must be below --shards")
+    expect is_refused("run --move 16 0 1s", "--move: SHARD must be below --shards")
+    expect is_refused("run --move 0 4 1s", "--move: NODE must be below --nodes")
+    expect is_refused("run --crash 4 1s 1s", "--crash: NODE must be below --nodes")
+    expect is_refused("run --crash-every 0s", "must be at least 1ms")
     expect run_command("--help").stdout.contains("usage")
   })
 }
@@ -72,6 +77,28 @@ test "invoices lists them as a table, line by line, or as JSON" with scenarios {
       == `{"account":1,"cycle":4,"total":50,"node":1,"issued_ms":10029,"lines":`
         + `[{"record":"0-1","used_in_cycle":0,"units":50,"late":true}]}`
         + "\n"
+  })
+}
+
+test "trace follows a shard through a move and two crashes at the close" with scenarios {
+  faults = "--move 0 1 1.96s --crash 0 2s 2s --crash 1 2s 1s"
+  with_tool(() => {
+    expect run_command("trace --shard 0 --scenario calm {faults} {tiny}") == CommandResult {
+      stdout: """
+        1.961s  node 0 releases shard 0 to node 1
+        1.983s  node 1 adopts shard 0, at epoch 1
+        2.000s  node 0 crashes
+        2.000s  node 1 crashes
+        3.000s  node 1 restarts
+        3.022s  node 1 invoices cycle 0 of shard 0
+        4.000s  node 0 restarts
+        4.003s  node 1 invoices cycle 1 of shard 0
+        4.043s  node 0 drops its copy of shard 0
+        5.000s  no more faults begin
+        6.016s  node 1 invoices cycle 2 of shard 0
+
+        """,
+    }
   })
 }
 

@@ -1,9 +1,10 @@
 // The command line, and the scenario that it describes.
 import cli
+import ./custody { NodeId }
 import ./dice { Percent }
-import ./layout { Count, CycleLength, Layout }
+import ./layout { Count, CycleLength, Layout, ShardId }
 import ./network { Weather }
-import ./scenario { Scenario }
+import ./scenario { PlannedCrash, PlannedMove, Scenario }
 import ./workload { Demand }
 
 pub type Interval = Duration where it >= 1ms, "must be at least 1ms"
@@ -20,6 +21,7 @@ pub table Preset | loss: Percent | repeat: Percent | delay: Percent | crash_ever
 pub type Command =
   | run                // summarize each cycle's invoices, and audit them
   | invoices(Listing)  // list the invoices
+  | trace(Tracing)     // list the moves, closes and crashes in order
 
 pub type Index = Int where 0 <= it < 1 << 31
 
@@ -32,29 +34,42 @@ pub data Listing {
 
 pub Listing is cli.Cli
 
+pub data Tracing {
+  shard: Index?,  // leave out what only concerns other shards
+}
+
+pub Tracing is cli.Cli
+
 // Simulates a cluster of billing nodes that hand shards of accounts to each other.
 pub data Options {
   command: Command,
-  seed: Int = 1,                   // the same seed and options give the same run
-  scenario: Preset = :storm,       // which faults happen
-  nodes: Count = 4,                // billing nodes
-  shards: Count = 16,              // groups of accounts that move together
-  accounts: Count = 48,            // customer accounts
-  senders: Count = 3,              // sources of usage records
-  cycles: Count = 4,               // billing cycles that have usage
+  seed: Int = 1,  // the same seed and options give the same run
+  scenario: Preset = :storm,  // which faults happen
+  nodes: Count = 4,  // billing nodes
+  shards: Count = 16,  // groups of accounts that move together
+  accounts: Count = 48,  // customer accounts
+  senders: Count = 3,  // sources of usage records
+  cycles: Count = 4,  // billing cycles that have usage
   cycle_length: CycleLength = 1m,  // in simulated time
-  rate: Count = 40,                // usage records each second
-  hot: Percent = 50,               // percent of the records that go to three hot accounts
-  loss: Percent?,                  // percent of messages that are lost, in place of the scenario's
-  repeat: Percent?,                // percent that arrive twice, in place of the scenario's
-  delay: Percent?,                 // percent that are held up, in place of the scenario's
-  max_delay: Duration = 5s,        // the longest that a message is held up
-  crash_every: Interval?,          // the average time between crashes, in place of the scenario's
-  max_downtime: Duration = 10s,    // the longest that a crashed node stays down
+  rate: Count = 40,  // usage records each second
+  hot: Percent = 50,  // percent of the records that go to three hot accounts
+  loss: Percent?,  // percent of messages that are lost, in place of the scenario's
+  repeat: Percent?,  // percent that arrive twice, in place of the scenario's
+  delay: Percent?,  // percent that are held up, in place of the scenario's
+  max_delay: Duration = 5s,  // the longest that a message is held up
+  crash_every: Interval?,  // the average time between crashes, in place of the scenario's
+  max_downtime: Duration = 10s,  // the longest that a crashed node stays down
+  moves: List<(Index, Index, Duration)>,  // also move a shard to a node at this time
+  crashes: List<(Index, Duration, Duration)>,  // also crash a node at this time, for this long
 }
 
 // Simulates a cluster of billing nodes that hand shards of accounts to each other.
-pub Options is cli.Cli { command as "COMMAND", scenario as "--scenario" }
+pub Options is cli.Cli {
+  command as "COMMAND",
+  scenario as "--scenario",
+  moves as "--move SHARD NODE TIME",
+  crashes as "--crash NODE TIME DOWNTIME"
+}
 
 pub fn Options.to_scenario(self) -> Scenario {
   Scenario {
@@ -76,6 +91,16 @@ pub fn Options.to_scenario(self) -> Scenario {
     crash_every: @crash_every else @scenario.crash_every,
     max_downtime: @max_downtime,
     straddles: @scenario.straddles,
+    moves: @moves.map(((shard, to, time)) => PlannedMove {
+      shard: ShardId(shard),
+      to: NodeId(to),
+      time,
+    }),
+    crashes: @crashes.map(((node, time, downtime)) => PlannedCrash {
+      node: NodeId(node),
+      time,
+      downtime,
+    }),
   }
 }
 
@@ -85,5 +110,12 @@ pub fn Options.mistake(self) -> LogLine? {
     return "--account must be below --accounts"
   }
 
+  if @command is :trace(tracing) and tracing.shard is some(shard) and shard >= @shards {
+    return "--shard must be below --shards"
+  }
+
+  if @moves.any(move => move.0 >= @shards) { return "--move: SHARD must be below --shards" }
+  if @moves.any(move => move.1 >= @nodes) { return "--move: NODE must be below --nodes" }
+  if @crashes.any(crash => crash.0 >= @nodes) { return "--crash: NODE must be below --nodes" }
   none
 }

@@ -1,5 +1,7 @@
 // Words the outcome of a run.
 import unicode
+import ./layout { ShardId }
+import ./listing { seconds }
 import ./simulator { Outcome }
 
 pub fn summary(outcome: Outcome) -> Text {
@@ -31,4 +33,14 @@ fn verdict(outcome: Outcome) -> Text {
 // One line for each broken rule.
 pub fn violations(outcome: Outcome) -> Text {
   outcome.violations.map(violation => "violation: {violation}").join("\n")
+}
+
+pub fn trace(outcome: Outcome, shard: Int?) -> Text {
+  var rows = List<List<Text>>()
+  for entry in outcome.history {
+    if shard is some(wanted) and entry.event.is_about_other(ShardId(wanted)) { continue }
+    rows.push([seconds(entry.time), entry.event.description()])
+  }
+
+  unicode.format_table(rows, [:right])
 }

@@ -4,6 +4,7 @@ import ./agenda { Agenda }
 import ./audit { Audit, Violation }
 import ./custody { Custody, NodeId }
 import ./dice { Dice }
+import ./history { Entry, Event, event_for }
 import ./layout { ShardId }
 import ./machine { Issued, Machine }
 import ./messages { Packet }
@@ -37,6 +38,7 @@ pub fn Counts.busiest_share(self, cycle: Cycle) -> Int? {
 pub data Outcome {
   ended_at: Duration,
   invoices: List<Issued>,  // from every node's disk, by account and then by cycle
+  history: List<Entry>,
   counts: Counts,
   traffic: Traffic,
   violations: List<Violation>,
@@ -68,6 +70,7 @@ type Simulation {
   quiet_at: Duration,  // when the last crash is over and the last delayed message has arrived
   moves_to_ask: Int,  // how many of the planned moves no owner has been asked for yet
   audit: Audit,
+  history: List<Entry> = [],
   counts: Counts = Counts {},
 }
 
@@ -127,7 +130,10 @@ fn Simulation.perform(edit self, take happening: Happening) {
     :restart(id) => @restart(id)
     :random_crash => @random_crash()
     :straddle(cycle) => @straddle(cycle)
-    :clear_up => @network.clear_up()
+    :clear_up => {
+      @network.clear_up()
+      @note(:faults_cleared)
+    }
   }
 }
 
@@ -161,9 +167,15 @@ fn Simulation.carry_out(edit self, id: NodeId, take effects: List<Effect>) {
   for effect in take effects {
     @audit.note_effect(id, effect, @now)
     @count(id, effect)
+    if effect is :save(shard, change) and event_for(id, shard, change) is some(event) {
+      @note(event)
+    }
+
     if take effect is :send(packet) { @send(packet) }
   }
 }
+
+fn Simulation.note(edit self, event: Event) { @history.push(Entry { time: @now, event }) }
 
 fn Simulation.count(edit self, id: NodeId, effect: Effect) {
   match effect {
@@ -205,13 +217,16 @@ fn Simulation.crash(edit self, id: NodeId, downtime: Duration) {
   @agenda.add(back_at, :restart(id))
   if not @machines[Int(id)].is_up() { return }
 
-  @carry_out(id, @machines[Int(id)].crash(@now, edit @disk_dice))
+  (kept, lost_saves) = @machines[Int(id)].crash(@now, edit @disk_dice)
+  @carry_out(id, kept)
+  @note(:crashed(id, lost_saves))
   @counts.crashes += 1
 }
 
 fn Simulation.restart(edit self, id: NodeId) {
   if @machines[Int(id)].is_up() or @now < @down_until[Int(id)] { return }
   @machines[Int(id)].restart()
+  @note(:restarted(id))
 }
 
 fn Simulation.schedule_random_crash(edit self) {
@@ -287,5 +302,12 @@ fn Simulation.finish(self, troubles: [Violation]) -> Outcome {
   var invoices = @machines.flat_map(machine => machine.invoices)
   invoices.sort_by(issued => (issued.invoice.account, issued.invoice.cycle))
   violations = @audit.verdict(@scenario.layout.cycle_at(@now)) + troubles
-  Outcome { ended_at: @now, invoices, counts: @counts, traffic: @network.traffic, violations }
+  Outcome {
+    ended_at: @now,
+    invoices,
+    history: @history,
+    counts: @counts,
+    traffic: @network.traffic,
+    violations,
+  }
 }

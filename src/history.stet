@@ -1,0 +1,51 @@
+// The events of a run that explain its invoices: moves, closes and crashes.
+import ./custody { Change, NodeId }
+import ./layout { ShardId }
+import ./usage { Cycle }
+
+pub type Event =
+  | released(NodeId, ShardId, to: NodeId)
+  | adopted(NodeId, ShardId, epoch: Int)
+  | dropped_ledger(NodeId, ShardId)
+  | invoiced(NodeId, ShardId, Cycle)
+  | crashed(NodeId, lost_saves: Int)
+  | restarted(NodeId)
+  | faults_cleared
+
+pub data Entry { time: Duration, event: Event }
+
+// Returns the event for a change that has reached a node's disk, if it's worth telling.
+pub fn event_for(node: NodeId, shard: ShardId, change: Change) -> Event? {
+  match change {
+    :accept(_) => none
+    :close_cycle(invoices) => :invoiced(node, shard, (try invoices.first()).cycle)
+    :release(to) => :released(node, shard, to)
+    :adopt(offer) => :adopted(node, shard, offer.route.epoch)
+    :drop_ledger => :dropped_ledger(node, shard)
+  }
+}
+
+// Returns true if the event is about some other shard. A crash may matter to any of them.
+pub fn Event.is_about_other(self, wanted: ShardId) -> Bool {
+  match self {
+    :released(_, shard, _)
+      | :adopted(_, shard, _)
+      | :dropped_ledger(_, shard)
+      | :invoiced(_, shard, _) => shard != wanted
+    :crashed(_, _) | :restarted(_) | :faults_cleared => false
+  }
+}
+
+pub fn Event.description(self) -> Text {
+  match self {
+    :released(node, shard, to) => "node {Int(node)} releases shard {Int(shard)} to node {Int(to)}"
+    :adopted(node, shard, epoch) => "node {Int(node)} adopts shard {Int(shard)}, at epoch {epoch}"
+    :dropped_ledger(node, shard) => "node {Int(node)} drops its copy of shard {Int(shard)}"
+    :invoiced(node, shard, cycle) => "node {Int(node)} invoices cycle {cycle} of shard {Int(shard)}"
+    :crashed(node, 0) => "node {Int(node)} crashes"
+    :crashed(node, lost) =>
+      "node {Int(node)} crashes, and loses {lost.with_noun("unsaved change", "unsaved changes")}"
+    :restarted(node) => "node {Int(node)} restarts"
+    :faults_cleared => "no more faults begin"
+  }
+}
