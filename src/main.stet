@@ -7,21 +7,41 @@ import io
 import ./listing
 import ./options { Options }
 import ./report
-import ./simulator
+import ./scenario { Scenario }
+import ./simulator { Outcome }
 
 fn execute(chosen: Options) -> u8 {
-  outcome = simulator.run(chosen.to_scenario())
-  text = match chosen.command {
-    :run => report.summary(outcome)
-    :invoices(wanted) => listing.text(outcome.invoices, wanted)
-    :trace(wanted) => report.trace(outcome, wanted.shard)
+  scenario = chosen.to_scenario()
+  match chosen.command {
+    :run => run_once(scenario, outcome => report.summary(outcome))
+    :invoices(wanted) => run_once(scenario, outcome => listing.text(outcome.invoices, wanted))
+    :trace(wanted) => run_once(scenario, outcome => report.trace(outcome, wanted.shard))
+    :sweep(wanted) => sweep(scenario, wanted.runs)
   }
+}
 
-  io.with_stdout(add => add(text))
+fn run_once(scenario: Scenario, describe: fn(Outcome) -> Text) -> u8 {
+  outcome = simulator.run(scenario)
+  print(describe(outcome))
   if outcome.violations.is_empty() { return 0 }
   io.print_error(report.violations(outcome))
   1
 }
+
+fn sweep(first: Scenario, runs: Int) -> u8 {
+  var failed = 0
+  for seed in first.seed..first.seed + runs {
+    outcome = simulator.run(Scenario { ..first, seed })
+    if outcome.violations.is_empty() { continue }
+    failed += 1
+    print("seed {seed}: {report.verdict(outcome)}, such as: {outcome.violations[0]}\n")
+  }
+
+  print("{runs - failed} of {runs.with_noun("run", "runs")} passed the audit\n")
+  if failed == 0 { 0 } else { 1 }
+}
+
+fn print(text: Str) { io.with_stdout(add => add(text)) }
 
 fn main() -> u8 {
   chosen = cli.read<Options>("rebalancer") catch e { return cli.report(e) }

@@ -102,6 +102,13 @@ test "trace follows a shard through a move and two crashes at the close" with sc
   })
 }
 
+test "sweep counts the seeds that pass" with scenarios {
+  with_tool(() => {
+    expect run_command("sweep --runs 3 {tiny}")
+      == CommandResult { stdout: "3 of 3 runs passed the audit\n" }
+  })
+}
+
 test "a reader that goes away ends the tool with 141" with scenarios {
   with_tool(() => {
     process = start_command("run {tiny}")

@@ -22,6 +22,7 @@ pub type Command =
   | run                // summarize each cycle's invoices, and audit them
   | invoices(Listing)  // list the invoices
   | trace(Tracing)     // list the moves, closes and crashes in order
+  | sweep(Sweeping)    // audit many seeds, and list those that fail
 
 pub type Index = Int where 0 <= it < 1 << 31
 
@@ -40,10 +41,16 @@ pub data Tracing {
 
 pub Tracing is cli.Cli
 
+pub data Sweeping {
+  runs: Count = 100,  // how many seeds to try, from --seed up
+}
+
+pub Sweeping is cli.Cli
+
 // Simulates a cluster of billing nodes that hand shards of accounts to each other.
 pub data Options {
   command: Command,
-  seed: Int = 1,  // the same seed and options give the same run
+  seed: u32 = 1,  // the same seed and options give the same run
   scenario: Preset = :storm,  // which faults happen
   nodes: Count = 4,  // billing nodes
   shards: Count = 16,  // groups of accounts that move together

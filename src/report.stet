@@ -25,7 +25,7 @@ pub fn summary(outcome: Outcome) -> Text {
     """
 }
 
-fn verdict(outcome: Outcome) -> Text {
+pub fn verdict(outcome: Outcome) -> Text {
   if outcome.violations.is_empty() { return "passed" }
   "FAILED with {outcome.violations.size.with_noun("violation", "violations")}"
 }
