@@ -28,10 +28,12 @@ fn run_once(scenario: Scenario, describe: fn(Outcome) -> Text) -> u8 {
   1
 }
 
-fn sweep(first: Scenario, runs: Int) -> u8 {
+fn sweep(take scenario: Scenario, runs: Int) -> u8 {
   var failed = 0
-  for seed in first.seed..first.seed + runs {
-    outcome = simulator.run(Scenario { ..first, seed })
+  first_seed = scenario.seed
+  for seed in first_seed..first_seed + runs {
+    scenario.seed = seed
+    outcome = simulator.run(scenario)
     if outcome.violations.is_empty() { continue }
     failed += 1
     print("seed {seed}: {report.verdict(outcome)}, such as: {outcome.violations[0]}\n")
