@@ -109,6 +109,20 @@ test "sweep counts the seeds that pass" with scenarios {
   })
 }
 
+test "a failed audit exits with 1, and says what was broken" with scenarios {
+  // With this seed, the crash loses the release, whose offer has already gone out.
+  faults = "--seed 2 --lying-disks --scenario calm --move 0 1 1s --crash 0 1s 1s {tiny}"
+  with_tool(() => {
+    result = run_command("run {faults}")
+    expect result.exit_code == 1 and result.stdout.contains("audit     FAILED")
+    expect result.stderr.starts_with("violation: shard 0 had two owners at once\n")
+
+    swept = run_command("sweep --runs 1 {faults}")
+    expect swept.exit_code == 1 and swept.stdout.starts_with("seed 2: FAILED")
+    expect swept.stdout.ends_with("0 of 1 run passed the audit\n")
+  })
+}
+
 test "a reader that goes away ends the tool with 141" with scenarios {
   with_tool(() => {
     process = start_command("run {tiny}")

@@ -68,6 +68,7 @@ pub data Options {
   max_downtime: Duration = 10s,  // the longest that a crashed node stays down
   moves: List<(Index, Index, Duration)>,  // also move a shard to a node at this time
   crashes: List<(Index, Duration, Duration)>,  // also crash a node at this time, for this long
+  lying_disks: Bool,  // send messages before saves are done, to see the audit fail
 }
 
 // Simulates a cluster of billing nodes that hand shards of accounts to each other.
@@ -98,6 +99,7 @@ pub fn Options.to_scenario(self) -> Scenario {
     crash_every: @crash_every else @scenario.crash_every,
     max_downtime: @max_downtime,
     straddles: @scenario.straddles,
+    has_lying_disks: @lying_disks,
     moves: @moves.map(((shard, to, time)) => PlannedMove {
       shard: ShardId(shard),
       to: NodeId(to),

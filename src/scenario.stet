@@ -18,6 +18,10 @@ pub data Scenario {
   straddles: Bool = false,  // whether a move and a crash are aimed at each cycle's close
   moves: List<PlannedMove> = [],
   crashes: List<PlannedCrash> = [],
+
+  // A lying disk says that a save is done before it is, so messages don't wait for it. No protocol
+  // can survive that, so it's a way to see the audit fail.
+  has_lying_disks: Bool = false,
 }
 
 pub fn Scenario.usage_end(self) -> Duration { @layout.cycle_length * @cycles }

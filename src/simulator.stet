@@ -158,8 +158,20 @@ fn Simulation.submit(edit self, usage: Usage) {
 }
 
 fn Simulation.on_node(edit self, id: NodeId, act: fn(edit Node) -> List<Effect>) {
-  ready_at = @machines[Int(id)].run(@now, edit @disk_dice, act) else return
-  @agenda.add(ready_at, :effects_ready(id))
+  is_lying = @scenario.has_lying_disks
+  var sent_early = List<Effect>()
+  ready_at = @machines[Int(id)].run(@now, edit @disk_dice, node => {
+    var effects = act(edit node)
+    if is_lying {
+      sent_early = effects.filter(effect => effect is :send(_))
+      effects.retain(effect => effect is :save(_, _))
+    }
+
+    effects
+  })
+
+  @carry_out(id, sent_early)
+  if ready_at is some(time) { @agenda.add(time, :effects_ready(id)) }
 }
 
 // Takes the effects that a machine has completed out into the world.

@@ -181,3 +181,18 @@ test "the rules hold for any small cluster, with every fault at once" (
 
   expect_sound(scenario, run(scenario))
 }
+
+// This shows that the faults are harsh enough, and the audit sharp enough, to catch a real mistake.
+test "if messages don't wait for saves, records are lost and shards get two owners or none" {
+  var found = List<Violation>()
+  for seed in 0..40 {
+    scenario = Scenario { ..small(seed), straddles: true, crash_every: 500ms, max_downtime: 200ms }
+    expect_sound(scenario, run(scenario))
+    found.append(run(Scenario { ..scenario, has_lying_disks: true }).violations)
+  }
+
+  expect found.any(violation => violation is :never_billed(_))
+  expect found.any(violation => violation is :two_owners(_))
+  expect found.any(violation => violation is :out_of_turn(_, _))
+  expect found.any(violation => violation is :no_owner(_)) and found.has(:never_settled)
+}
