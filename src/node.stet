@@ -52,6 +52,8 @@ pub fn Node.tick(edit self, now: Duration) -> List<Effect> {
   var effects = List<Effect>()
   last_ended = @layout.cycle_at(now) - 1
   for at in 0..@shards.size {
+    if @shards[at].ledger is none { continue }
+
     // After a long crash or move, a shard may be several cycles behind.
     loop {
       closing = @handle(ShardId(at), :cycle_ended(last_ended))

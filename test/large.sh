@@ -1,0 +1,21 @@
+#!/bin/sh
+# Runs a large cluster through the storm, and checks its invoices without trusting the audit.
+set -eu
+
+size="--nodes 32 --shards 256 --accounts 10000 --senders 50 --rate 2000 --cycles 4"
+"$PROGRAM" invoices --scenario storm $size > storm
+"$PROGRAM" invoices --scenario calm $size > calm
+
+# A seed gives the same usage whatever the faults, so each account is billed the same in all.
+billed() {
+  awk 'NR > 1 { records[$1] += $3; units[$1] += $5 }
+    END { for (account in units) print account, records[account], units[account] }' "$1" | sort -n
+}
+billed storm > storm.billed
+billed calm > calm.billed
+cmp storm.billed calm.billed
+test "$(awk '{ records += $2 } END { print NR, records }' storm.billed)" = "10000 480000"
+
+# Each account has one invoice for each of the four cycles, and one more for the late records.
+awk 'NR > 1 && ($1 != int((NR - 2) / 5) || $2 != (NR - 2) % 5) { exit 1 }' storm
+test "$(wc -l < storm)" -eq 50001
