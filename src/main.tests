@@ -123,6 +123,18 @@ test "a failed audit exits with 1, and says what was broken" with scenarios {
   })
 }
 
+test "options take the place of the scenario's faults" with scenarios {
+  with_tool(() => {
+    lossy = run_command("run --scenario lossy {tiny}")
+    expect lossy != run_command("run --scenario calm {tiny}")
+    expect lossy == run_command("run --scenario calm --loss 20 --repeat 20 --delay 20 {tiny}")
+
+    crashy = run_command("trace --scenario crashy --crash-every 1s {tiny}")
+    expect crashy.stdout.contains("crashes")
+    expect crashy == run_command("trace --scenario calm --crash-every 1s {tiny}")
+  })
+}
+
 test "a reader that goes away ends the tool with 141" with scenarios {
   with_tool(() => {
     process = start_command("run {tiny}")

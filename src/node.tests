@@ -43,3 +43,8 @@ test "a move is saved before it's offered, and offered again after a restart" {
   expect restarted.receive(confirm) == [:save(ShardId(0), :drop_ledger)]
   expect restarted.tick(2s).is_empty()
 }
+
+test "a node that doesn't own a shard can't move it" {
+  var node = fresh(0)
+  expect node.move_shard(ShardId(1), NodeId(0)).is_empty()
+}
