@@ -14,3 +14,19 @@
 5. An invoice's total is the sum of its records.
 6. A shard never has two owners, and is never lost in a move.
 7. The same seed and options give the same run.
+
+## Other rules
+- Nodes, shards, accounts, senders and cycles are numbered from 0. Record `2-17` is sender 2's record number 17.
+- Each shard has a run of consecutive accounts, and the shards are first dealt to the nodes in turn.
+- A record belongs to the cycle in which its usage happened. The moment that a cycle ends is part of the next.
+- There's no grace period. A node looks every 500ms for cycles that have ended, and invoices all of them at once, so records that waited out a crash are usually late.
+- A record that reaches an owner that's behind with its invoices waits for its own cycle's invoice.
+- An invoice is issued when it reaches its node's disk, and stays there when the shard moves.
+- A move can't be called off. If the receiver is down, the shard waits for it.
+- Senders don't crash, all clocks agree, and a crash never tears or damages a save.
+- A sender retries after 1s, and doubles the wait up to 8s.
+- Rebalancing needs a gap of over a quarter of the busier node's load, which is also more than chance would explain. A node that has just started or taken part in a move sits out until it has measured a whole 5s window.
+- Faults stop 1s after the last cycle with usage, or at the last `--move` or `--crash` if that's later. The run goes on until everything is billed, and any further cycles get invoices too.
+- A run fails the audit if it still has work two cycles, a minute and a second per node after the last crash or delay is over.
+- `--move` waits until a running node owns the shard. A crash can still lose the move before it's saved.
+- A seed gives the same usage whatever the faults.
