@@ -28,7 +28,7 @@ The same seed and options give the same run, so the other commands can look into
     tmp/rebalancer invoices --seed 7 --account 12
     tmp/rebalancer invoices --seed 7 --account 12 --cycle 4 --lines
     tmp/rebalancer invoices --seed 7 --json
-    tmp/rebalancer trace --seed 7 --shard 4
+    tmp/rebalancer trace --seed 7 --shard 0
 
 You can stage a move and a crash around a close, audit many seeds, or see the audit fail when disks claim to have saved what they haven't:
 
