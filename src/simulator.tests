@@ -134,6 +134,47 @@ test "a straddle crashes a node at each close, in the middle of a move" {
   expect 10 < moves < 20
 }
 
+fn crashes_in(outcome: Outcome) -> List<(Duration, NodeId)> {
+  outcome.history.filter_map(entry => {
+    :crashed(node, _) = entry.event else return none
+    (entry.time, node)
+  })
+}
+
+// A cycle of 2.8s is closed at 3s too, by the first tick after its end.
+test "straddles put the close and a crash inside a move, and hit the giver, the receiver or both" {
+  layout = Layout { ..small(0).layout, cycle_length: each(3s, 2.8s) }
+  var straddled = 0, closed_by_giver = 0, victims = Set<(Bool, Bool)>()
+  for seed in 0..60 {
+    outcome = run(Scenario { ..small(seed), layout, cycles: 1, straddles: true, max_downtime: 1s })
+
+    // There's no move if its giver crashed before saving it.
+    release = outcome.history.first_where(entry => entry.event is :released(_, _, _)) else continue
+    :released(giver, shard, receiver) = release.event else panic("not a release")
+    adoption = outcome.history.first_where(entry => entry.event == :adopted(receiver, shard, 1))
+      else panic("the move never finished")
+
+    crashes = crashes_in(outcome)
+    if release.time < 3s < adoption.time and crashes[0].0 < adoption.time { straddled += 1 }
+
+    hit = crashes.map(((_, node)) => node)
+    expect hit.all(node => node == giver or node == receiver)
+    victims.add((hit.has(giver), hit.has(receiver)))
+
+    issued = outcome.invoices.first_where(each => layout.shard_of(each.invoice.account) == shard)
+    if issued?.node == giver { closed_by_giver += 1 }
+  }
+
+  expect straddled >= 15 and closed_by_giver >= 3
+  expect victims == Set.of([(true, false), (false, true), (true, true)])
+}
+
+test "every close of a cycle with usage has a straddle, and nothing else crashes" (seed: Int) {
+  outcome = run(Scenario { ..small(seed), cycles: 3, straddles: true, max_downtime: 1s })
+  closes = crashes_in(outcome).map(((time, _)) => (time + 100ms).round_down(250ms))
+  expect Set.of(closes) == Set.of([3s, 6s, 9s])
+}
+
 type Few = Int where 1 <= it <= 5
 type Tenths = Int where 0 <= it <= 60
 
