@@ -175,6 +175,49 @@ test "every close of a cycle with usage has a straddle, and nothing else crashes
   expect Set.of(closes) == Set.of([3s, 6s, 9s])
 }
 
+test "a long delay holds records up for many cycles" {
+  scenario = Scenario { ..small(1), weather: Weather { delay: 100, max_delay: 5m } }
+  outcome = run(scenario)
+  expect_sound(scenario, outcome)
+
+  // Hardly any arrive before the network clears, after the second close.
+  on_time = outcome.invoices.sum(issued => issued.invoice.lines.count(line => not line.is_late))
+  expect on_time <= 3 and outcome.ended_at > 5m
+}
+
+test "a crash's downtime is spread over all of the longest downtime" {
+  max_downtime = each(1s, 1m)
+  var downtimes = List<Duration>()
+  for seed in 0..30 {
+    // A lone node crashes once, at the only close.
+    layout = Layout { ..small(seed).layout, nodes: 1 }
+    outcome = run(Scenario { ..small(seed), layout, cycles: 1, straddles: true, max_downtime })
+    restart = outcome.history.last_where(entry => entry.event is :restarted(_)) else panic("down")
+    downtimes.push(restart.time - crashes_in(outcome)[0].0)
+  }
+
+  expect downtimes.min() is some(shortest) and shortest < max_downtime / 4
+  expect downtimes.max() is some(longest) and max_downtime * 3 / 4 < longest <= max_downtime
+}
+
+test "random crashes come about as often as asked, hit every node, and stop with the faults" {
+  scenario = Scenario { ..small(1), crash_every: 20ms, max_downtime: 0s }
+  crashes = crashes_in(run(scenario))
+
+  // Faults go on for 7s, which is time for about 350.
+  expect 300 < crashes.size < 400 and Set.of(crashes.map(((_, node)) => node)).size == 3
+  expect crashes.last() is some((time, _)) and 6.9s < time < 7s
+}
+
+test "random crashes keep a node down for as long as the longest downtime" {
+  outcomes =
+    List.filled_by(5, seed => run(Scenario { ..small(seed), crash_every: 1s, max_downtime: 1m }))
+  expect outcomes.any(outcome => outcome.ended_at > 45s)
+  expect outcomes.all(
+    outcome => outcome.history.all(entry => entry.event is not :restarted(_) or entry.time < 67s)
+  )
+}
+
 type Few = Int where 1 <= it <= 5
 type Tenths = Int where 0 <= it <= 60
 

@@ -1,0 +1,55 @@
+fn scenario_for(arguments: Str) -> Scenario {
+  cli.parse<Options>("rebalancer", arguments.words().list()).to_scenario()
+}
+
+const calm = Scenario {
+  seed: 1,
+  layout: Layout { nodes: 4, shards: 16, accounts: 48, cycle_length: 1m },
+  cycles: 4,
+  demand: Demand { senders: 3, rate: 40, hot_share: 50 },
+  weather: Weather { loss: 0, repeat: 0, delay: 0, max_delay: 5s },
+  crash_every: none,
+  max_downtime: 10s,
+  straddles: false,
+}
+
+test "each scenario has the faults that the README lists, and the default has them all" {
+  weather = Weather { loss: 20, repeat: 20, delay: 20, max_delay: 5s }
+  expect scenario_for("run --scenario calm") == calm
+  expect scenario_for("run --scenario lossy") == Scenario { ..calm, weather }
+  expect scenario_for("run --scenario crashy") == Scenario { ..calm, crash_every: 15s }
+  expect scenario_for("run --scenario straddle") == Scenario { ..calm, straddles: true }
+
+  storm = Scenario { ..calm, weather, crash_every: 15s, straddles: true }
+  expect scenario_for("run --scenario storm") == storm and scenario_for("run") == storm
+}
+
+test "every option reaches the scenario as it was given" {
+  arguments = [
+    "run --seed 4000000000 --nodes 501 --shards 502 --accounts 503 --senders 504 --cycles 505",
+    "--cycle-length 720h --rate 506 --hot 91 --loss 92 --repeat 93 --delay 94 --max-delay 95h",
+    "--crash-every 96h --max-downtime 97h --move 7 8 9h --move 1 2 3s --crash 4 5h 6h",
+    "--lying-disks",
+  ]
+
+  expect scenario_for(arguments.join(" ")) == Scenario {
+    seed: 4_000_000_000,
+    layout: Layout { nodes: 501, shards: 502, accounts: 503, cycle_length: 720h },
+    cycles: 505,
+    demand: Demand { senders: 504, rate: 506, hot_share: 91 },
+    weather: Weather { loss: 92, repeat: 93, delay: 94, max_delay: 95h },
+    crash_every: 96h,
+    max_downtime: 97h,
+    straddles: true,
+    moves: [
+      PlannedMove { shard: ShardId(7), to: NodeId(8), time: 9h },
+      PlannedMove { shard: ShardId(1), to: NodeId(2), time: 3s },
+    ],
+    crashes: [PlannedCrash { node: NodeId(4), time: 5h, downtime: 6h }],
+    has_lying_disks: true,
+  }
+}
+
+test "an option of 0 turns a scenario's fault off" {
+  expect scenario_for("run --scenario lossy --loss 0 --repeat 0 --delay 0") == calm
+}
