@@ -80,6 +80,56 @@ test "invoices lists them as a table, line by line, or as JSON" with scenarios {
   })
 }
 
+// These are the invoices of the test above.
+test "each form of output marks and counts just the late records" with scenarios {
+  options = "--scenario calm --loss 30 {tiny}"
+  with_tool(() => {
+    expect run_command("run {options}").stdout.starts_with("""
+      cycle  invoices  records  late  units  busiest node
+          0         2        3     0    195           66%
+          1         2        3     0     35           66%
+          2         2        1     1     44          100%
+          3         2        0     0      0             -
+          4         2        1     1     50          100%
+
+      """)
+
+    expect run_command("invoices {options} --account 0 --cycle 1 --lines").stdout == """
+      account 0, cycle 1, issued by node 0 at 4.022s
+        record 1-1              24
+        record 1-2               9
+        total                   33
+
+      """
+
+    expect run_command("invoices {options} --account 0 --json").stdout.lines()[1..3] == [
+      `{"account":0,"cycle":1,"total":33,"node":0,"issued_ms":4022,"lines":[`
+        + `{"record":"1-1","used_in_cycle":1,"units":24,"late":false},`
+        + `{"record":"1-2","used_in_cycle":1,"units":9,"late":false}]}`,
+      `{"account":0,"cycle":2,"total":44,"node":0,"issued_ms":6013,"lines":[`
+        + `{"record":"0-2","used_in_cycle":1,"units":44,"late":true}]}`,
+    ]
+  })
+}
+
+test "the summary counts a storm's faults, and its trace has the same ones" with scenarios {
+  options = "--seed 3 --crash-every 2s --max-downtime 1s --max-delay 1s {tiny}"
+  with_tool(() => {
+    expect run_command("run {options}").stdout.ends_with("""
+      usage     8 records, 3 redirects from nodes that weren't the owner
+      messages  36 sent, 5 lost, 3 repeated, 4 delayed
+      cluster   1 move, 4 crashes, ended at 8.5s
+      audit     passed
+
+      """)
+
+    events = run_command("trace {options}").stdout
+    expect events.count("adopts") == 1 and events.count("crashes") == 4
+    expect events.contains("4.009s  node 1 crashes, and loses 1 unsaved change\n")
+    expect events.contains("of shard 0") and events.contains("of shard 1")
+  })
+}
+
 test "trace follows a shard through a move and two crashes at the close" with scenarios {
   faults = "--move 0 1 1.96s --crash 0 2s 2s --crash 1 2s 1s"
   with_tool(() => {
@@ -109,13 +159,39 @@ test "sweep counts the seeds that pass" with scenarios {
   })
 }
 
+test "sweep lists just the seeds that fail when they're run alone" with scenarios {
+  faults = "--lying-disks --scenario calm --move 0 1 1s --crash 0 1s 1s {tiny}"
+  with_tool(() => {
+    var failing = List<Text>()
+    for seed in 3..=8 {
+      if run_command("run --seed {seed} {faults}").exit_code == 1 { failing.push("seed {seed}") }
+    }
+
+    // Seed 2 would fail too, so a sweep that began or ended one seed early would differ.
+    expect failing == ["seed 3", "seed 4", "seed 6", "seed 8"]
+
+    swept = run_command("sweep --seed 3 --runs 6 {faults}")
+    expect swept.exit_code == 1
+    expect swept.stdout.lines().map(line => copy line.cut(':').0)
+      == failing + ["2 of 6 runs passed the audit"]
+  })
+}
+
 test "a failed audit exits with 1, and says what was broken" with scenarios {
   // With this seed, the crash loses the release, whose offer has already gone out.
   faults = "--seed 2 --lying-disks --scenario calm --move 0 1 1s --crash 0 1s 1s {tiny}"
   with_tool(() => {
     result = run_command("run {faults}")
     expect result.exit_code == 1 and result.stdout.contains("audit     FAILED")
-    expect result.stderr.starts_with("violation: shard 0 had two owners at once\n")
+    expect result.stderr == """
+      violation: shard 0 had two owners at once
+      violation: account 0 was invoiced twice or out of order for cycle 0
+      violation: record 1-0 was billed twice
+      violation: account 0 was invoiced twice or out of order for cycle 1
+
+      """
+    expect run_command("invoices {faults}").exit_code == 1
+    expect run_command("trace {faults}").exit_code == 1
 
     swept = run_command("sweep --runs 1 {faults}")
     expect swept.exit_code == 1 and swept.stdout.starts_with("seed 2: FAILED")

@@ -10,3 +10,11 @@ grep -q '^audit  *passed$' first
 cmp first again
 "$PROGRAM" run --seed 8 > other
 if cmp -s first other; then exit 1; fi
+
+# Output that can't be written is reported with 3.
+if [ -w /dev/full ]; then
+  status=0
+  "$PROGRAM" run --seed 7 > /dev/full 2> error || status=$?
+  test "$status" -eq 3
+  grep -q 'output was lost' error
+fi
