@@ -37,8 +37,11 @@ pub fn Balancer.tick(edit self, now: Duration) -> Step? {
   if @window != window { return :announce(try @start_window(window)) }
   if @has_planned or now < window_length * window + wait_for_loads { return none }
 
-  // A node whose load didn't arrive may be down, so it's left out.
+  // A move since the announcement has made this node's load out of date.
   @has_planned = true
+  if not @is_steady { return none }
+
+  // A node whose load didn't arrive may be down, so it's left out.
   loads = @latest_loads.values().filter(load => load.window == window - 1)
   :give(try plan(loads).first_where(move => move.from == @node))
 }

@@ -1,3 +1,4 @@
+import ./planner { Load }
 import ./samples { record }
 
 // Node 0 starts with shards 0 and 2, and node 1 with shards 1 and 3. Each shard has one account.
@@ -47,4 +48,65 @@ test "a move is saved before it's offered, and offered again after a restart" {
 test "a node that doesn't own a shard can't move it" {
   var node = fresh(0)
   expect node.move_shard(ShardId(1), NodeId(0)).is_empty()
+}
+
+// Node 0, which has been busy from 5s to 10s, and has heard that node 1 was idle.
+fn busy() -> Node {
+  var node = fresh(0)
+  _ = node.tick(0s)
+  _ = node.tick(5s)
+  for sequence in 0..100 {
+    _ = node.receive(:submit(record(sequence, account: sequence % 2 * 2)))
+  }
+
+  _ = node.receive(:load(Load { node: NodeId(1), window: 1, shards: [] }))
+  node
+}
+
+fn announces(effects: [Effect]) -> Bool {
+  effects.any(effect => effect is :send(:to_node(_, :load(_))))
+}
+
+fn releases(effects: [Effect]) -> Bool { effects.any(effect => effect is :save(_, :release(_))) }
+
+fn Node.take_part_in_move(edit self, is_giver: Bool) {
+  if is_giver {
+    _ = @move_shard(ShardId(2), NodeId(1))
+    return
+  }
+
+  var giver = fresh(1)
+  [_, :send(:to_node(_, offer))] = giver.move_shard(ShardId(1), NodeId(0)) else panic("no move")
+  _ = @receive(offer)
+  expect @owns(ShardId(1))
+}
+
+test "a busy node tells the others its load, and then gives a shard away" {
+  var node = busy()
+  expect node.tick(10s) is [:send(:to_node(to, :load(load)))]
+    and to == NodeId(1)
+    and load.total() == 100
+  expect node.tick(10.5s) is [:save(shard, :release(to)), :send(_)]
+    and (shard, to) == (ShardId(0), NodeId(1))
+}
+
+test "a node that gave or adopted a shard sits out until it has measured a whole window" {
+  var node = busy()
+  node.take_part_in_move(is_giver: each(true, false))
+  expect not announces(node.tick(10s)) and not releases(node.tick(10.5s))
+  expect announces(node.tick(15s))
+}
+
+test "a node also sits out if a shard came or went after it announced its load" {
+  var node = busy()
+  expect announces(node.tick(10s))
+  node.take_part_in_move(is_giver: each(true, false))
+  expect not releases(node.tick(10.5s))
+  expect not announces(node.tick(15s)) and announces(node.tick(20s))
+}
+
+test "a record that's repeated adds nothing to a node's load" {
+  var node = busy()
+  for _ in 0..10 { _ = node.receive(:submit(record(0))) }
+  expect node.tick(10s) is [:send(:to_node(_, :load(load)))] and load.total() == 100
 }
