@@ -60,8 +60,56 @@ pub fn Custody.is_owner(self) -> Bool { @route.owner == @node }
 
 pub fn Custody.is_giving(self) -> Bool { not @is_owner() and @ledger is not none }
 
+// Whether a node in this state may make a change.
+pub spec fn Custody.may_save(self, change: Change) -> Bool {
+  match change {
+    :accept(record) => @is_owner()
+      and @ledger is some(ledger)
+      and ledger.accounts.has(record.account)
+      and not ledger.accepted.has(record.id)
+    :close_cycle(invoices) =>
+      @is_owner() and @ledger is some(ledger) and ledger.is_billed_by(invoices)
+    :release(to) => @is_owner() and to != @node
+    :adopt(offer) => offer.route.epoch > @route.epoch
+    :drop_ledger => @is_giving()
+  }
+}
+
+// Whether a node that has this state on its disk may send a reply.
+pub spec fn Custody.may_send(self, reply: Reply) -> Bool {
+  match reply {
+    :acknowledge(id) => @is_owner() and @ledger is some(ledger) and ledger.accepted.has(id)
+    :redirect(_, route) => route == @route
+    :offer(offer) => not @is_owner()
+      and (offer.giver, offer.route) == (@node, @route)
+      and @ledger is some(ledger)
+      and identical(offer.ledger, ledger)
+    :confirm(_, epoch) => epoch <= @route.epoch
+  }
+}
+
+// A record is only for the ledger that has its account.
+pub spec fn Custody.is_meant_for(self, event: Event) -> Bool {
+  if event is :submitted(record) and @ledger is some(ledger) {
+    ledger.accounts.has(record.account)
+  } else {
+    true
+  }
+}
+
 // Decides what to do about an event. Any event may come late, or more than once.
 pub fn Custody.react(self, event: Event) -> Reaction {
+  claim if @is_meant_for(event) and result.change is some(change) { @may_save(change) }
+
+  // A reply is true of the state that the change leaves.
+  claim if result.reply is some(reply) {
+    if result.change is some(change) {
+      if @is_meant_for(event) and @after(change) is some(next) { next.may_send(reply) }
+    } else {
+      @may_send(reply)
+    }
+  }
+
   match event {
     :submitted(record) => @react_to_record(record)
     :cycle_ended(cycle)
@@ -109,4 +157,11 @@ pub fn Custody.apply(edit self, change: Change) {
     }
     :drop_ledger => @ledger = none
   }
+}
+
+// `apply`, in a form that claims can call. To a proof, it's none if `apply` doesn't return.
+pub fn Custody.after(self, change: Change) -> Custody? {
+  var next = copy self
+  next.apply(change)
+  next
 }

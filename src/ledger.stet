@@ -15,6 +15,8 @@ pub type Ledger {
   // Ids stay here after they're billed, since a repeat of a message may come at any time.
   pub readonly accepted: Set<RecordId> = Set(),
 }
+  // A record of any other account would be on no invoice, and be dropped at the next close.
+  claim every record in @unbilled { @accounts.has(record.account) }
 
 pub fn Ledger.new(accounts: Accounts) -> Ledger { Ledger { accounts } }
 
@@ -27,26 +29,27 @@ pub fn Ledger.accept(edit self, record: Record) {
   @unbilled.push(record)
 }
 
-// Returns each account's invoice for the open cycle. An owner that's behind with its invoices may
-// hold records from later cycles, and those wait for their own.
-pub fn Ledger.invoices(self) -> List<Invoice> {
-  claim result.size == @accounts.end - @accounts.first
-  claim every at, invoice in result {
+// Each account has one invoice for the open cycle, which lists just its records that are due. An
+// owner that's behind with its invoices may hold records from later cycles, and those wait for
+// their own.
+pub spec fn Ledger.is_billed_by(self, invoices: [Invoice]) -> Bool {
+  invoices.size == @accounts.end - @accounts.first and every at, invoice in invoices {
     invoice.account == @accounts.first + at
       and invoice.cycle == @open_cycle
       and invoice.is_consistent()
+      and every record: Record {
+        invoice.times_listed(record)
+          == if record.account == invoice.account and record.cycle <= @open_cycle {
+            @unbilled.count_of(record)
+          } else {
+            0
+          }
+      }
   }
+}
 
-  claim every invoice in result {
-    every record: Record {
-      invoice.times_listed(record)
-        == if record.account == invoice.account and record.cycle <= @open_cycle {
-          @unbilled.count_of(record)
-        } else {
-          0
-        }
-    }
-  }
+pub fn Ledger.invoices(self) -> List<Invoice> {
+  claim @is_billed_by(result)
 
   due = @unbilled.filter(record => record.cycle <= @open_cycle).group_by(record => record.account)
   List.filled_by(@accounts.end - @accounts.first, at => {
