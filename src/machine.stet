@@ -3,6 +3,7 @@
 import ./custody { Custody, NodeId }
 import ./dice { Dice }
 import ./layout { Layout, ShardId }
+import ./messages { ToNode }
 import ./node { Effect, Node, first_state }
 import ./usage { Invoice }
 
@@ -11,6 +12,9 @@ const slowest_save = 30ms
 
 // An invoice is issued when it reaches a disk, and it stays there when its shard moves on.
 pub data Issued { invoice: Invoice, node: NodeId, time: Duration }
+
+// All that can prompt a node to act.
+pub type Input = message(ToNode) | tick | move(ShardId, to: NodeId)
 
 type Queued { effect: Effect, ready_at: Duration }
 
@@ -41,14 +45,14 @@ pub fn Machine.is_idle(self) -> Bool { @is_up() and @queue.is_empty() }
 
 // Lets the node act, unless it's down, and queues its effects. If there are any, it returns the
 // time when `complete` will have finished them all.
-pub fn Machine.run(
-  edit self,
-  now: Duration,
-  edit dice: Dice,
-  act: fn(edit Node) -> List<Effect>,
-) -> Duration? {
+pub fn Machine.run(edit self, take input: Input, now: Duration, edit dice: Dice) -> Duration? {
   edit node = @node else return none
-  effects = act(edit node)
+  effects = match take input {
+    :message(message) => node.receive(message)
+    :tick => node.tick(now)
+    :move(shard, to) => node.move_shard(shard, to)
+  }
+
   if effects.is_empty() { return none }
 
   var ready_at = now
@@ -70,10 +74,17 @@ pub fn Machine.complete(edit self, now: Duration) -> List<Effect> {
   done
 }
 
+// Returns the queued sends without waiting for the saves before them, as a lying disk would allow.
+pub fn Machine.send_early(edit self) -> List<Effect> {
+  sends = @queue.map(queued => queued.effect).filter(effect => effect is :send(_))
+  @drop_sends()
+  sends
+}
+
 // Cuts the power. The disk finishes any number of the queued saves, in order, and nothing more is
 // sent. It returns the saves that were finished, and how many were lost.
 pub fn Machine.crash(edit self, now: Duration, edit dice: Dice) -> (List<Effect>, Int) {
-  @queue.retain(queued => queued.effect is :save(_, _))
+  @drop_sends()
   var done = List<Effect>()
   for _ in 0..dice.below(@queue.size + 1) { done.push(@complete_first(now)) }
   lost = @queue.size
@@ -87,6 +98,8 @@ pub fn Machine.restart(edit self) {
 
   @node = Node(@id, @layout, @saved)
 }
+
+fn Machine.drop_sends(edit self) { @queue.retain(queued => queued.effect is :save(_, _)) }
 
 fn Machine.complete_first(edit self, now: Duration) -> Effect {
   Queued { effect, .. } = @queue.pop_front() else panic("nothing is queued")

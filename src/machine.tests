@@ -5,7 +5,7 @@ fn fresh() -> Machine {
 }
 
 fn Machine.submit(edit self, sequence: Int, edit dice: Dice) -> ignorable Duration? {
-  @run(0s, edit dice, node => node.receive(:submit(record(sequence))))
+  @run(:message(:submit(record(sequence))), 0s, edit dice)
 }
 
 test "even a repeat isn't acknowledged until the first copy is on the disk" (seed: Int) {
@@ -27,7 +27,7 @@ test "a crash keeps any number of the unfinished saves, and a restart has only t
     expect machine.submit(9, edit dice) is none and machine.complete(1s).is_empty()
 
     machine.restart()
-    _ = machine.run(1m, edit dice, node => node.tick(1m))
+    _ = machine.run(:tick, 1m, edit dice)
     _ = machine.complete(2m)
     expect machine.invoices[0].invoice.lines.map(line => line.record)
       == List.filled_by(kept.size, sequence => record(sequence))

@@ -6,10 +6,10 @@ import ./custody { Custody, NodeId }
 import ./dice { Dice }
 import ./history { Entry, Event, event_for }
 import ./layout { ShardId }
-import ./machine { Issued, Machine }
+import ./machine { Input, Issued, Machine }
 import ./messages { Packet }
 import ./network { Network, Traffic }
-import ./node { Effect, Node }
+import ./node { Effect }
 import ./scenario { Scenario }
 import ./sender { Sender }
 import ./usage { Cycle }
@@ -122,7 +122,7 @@ fn Simulation.perform(edit self, take happening: Happening) {
   match take happening {
     :tick => @tick()
     :usage(usage) => @submit(usage)
-    :arrival(:to_node(id, message)) => @on_node(id, node => node.receive(message))
+    :arrival(:to_node(id, message)) => @on_node(id, :message(message))
     :arrival(:to_sender(id, message)) => @send_all(@senders[id].receive(message, now))
     :effects_ready(id) => @carry_out(id, @machines[Int(id)].complete(now))
     :move(shard, to) => @move(shard, to)
@@ -139,7 +139,7 @@ fn Simulation.perform(edit self, take happening: Happening) {
 
 fn Simulation.tick(edit self) {
   now = @now
-  for id in 0..@machines.size { @on_node(NodeId(id), node => node.tick(now)) }
+  for id in 0..@machines.size { @on_node(NodeId(id), :tick) }
   for id in 0..@senders.size { @send_all(@senders[id].tick(now)) }
   @agenda.add(now + tick_interval, :tick)
 }
@@ -157,20 +157,9 @@ fn Simulation.submit(edit self, usage: Usage) {
   @schedule_usage()
 }
 
-fn Simulation.on_node(edit self, id: NodeId, act: fn(edit Node) -> List<Effect>) {
-  is_lying = @scenario.has_lying_disks
-  var sent_early = List<Effect>()
-  ready_at = @machines[Int(id)].run(@now, edit @disk_dice, node => {
-    var effects = act(edit node)
-    if is_lying {
-      sent_early = effects.filter(effect => effect is :send(_))
-      effects.retain(effect => effect is :save(_, _))
-    }
-
-    effects
-  })
-
-  @carry_out(id, sent_early)
+fn Simulation.on_node(edit self, id: NodeId, take input: Input) {
+  ready_at = @machines[Int(id)].run(input, @now, edit @disk_dice)
+  if @scenario.has_lying_disks { @carry_out(id, @machines[Int(id)].send_early()) }
   if ready_at is some(time) { @agenda.add(time, :effects_ready(id)) }
 }
 
@@ -210,7 +199,7 @@ fn Simulation.send_all(edit self, packets: [Packet]) {
 // Asks the shard's owner to move it. If no running node owns it just now, it asks again later.
 fn Simulation.move(edit self, shard: ShardId, to: NodeId) {
   if @running_owner(shard) is some(owner) {
-    @on_node(owner, node => node.move_shard(shard, to))
+    @on_node(owner, :move(shard, to))
     @moves_to_ask -= 1
   } else {
     @agenda.add(@now + tick_interval, :move(shard, to))
@@ -282,7 +271,7 @@ fn Simulation.straddle(edit self, cycle: Cycle) {
     NodeId((Int(giver) + 1 + @crash_dice.below(others)) % @machines.size)
   }
 
-  @on_node(giver, node => node.move_shard(shard, receiver))
+  @on_node(giver, :move(shard, receiver))
 
   choices: List<List<NodeId>> = [[giver], [receiver], [giver, receiver]]
   for victim in choices[@crash_dice.below(choices.size)] {
