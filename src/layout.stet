@@ -1,6 +1,6 @@
 // What every node and sender is told at the start, and which never changes.
 import ./custody { NodeId }
-import ./ledger { Accounts }
+import ./ledger { Accounts, Ledger }
 import ./usage { AccountId, Cycle }
 
 pub type ShardId = distinct Int
@@ -12,9 +12,17 @@ pub type CycleLength = Duration where it >= 1s, "must be at least 1s"
 
 pub data Layout { nodes: Count, shards: Count, accounts: Count, cycle_length: CycleLength }
 
+pub fn Layout.has_node(self, node: NodeId) -> Bool { 0 <= Int(node) < @nodes }
+
+pub fn Layout.has_shard(self, shard: ShardId) -> Bool { 0 <= Int(shard) < @shards }
+
+pub fn Layout.has_account(self, account: AccountId) -> Bool { 0 <= account < @accounts }
+
 // Each shard has a run of accounts. If there are more shards than accounts, some have none.
 pub fn Layout.accounts_of(self, shard: ShardId) -> Accounts {
-  require 0 <= Int(shard) < @shards
+  require @has_shard(shard)
+
+  claim never panics
 
   Accounts {
     first: (Int(shard) * @accounts).ceil_div(@shards),
@@ -23,7 +31,9 @@ pub fn Layout.accounts_of(self, shard: ShardId) -> Accounts {
 }
 
 pub fn Layout.shard_of(self, account: AccountId) -> ShardId {
-  require 0 <= account < @accounts
+  require @has_account(account)
+
+  claim never panics
 
   // The account is in this shard, and in no other.
   claim 0 <= Int(result) < @shards
@@ -34,10 +44,24 @@ pub fn Layout.shard_of(self, account: AccountId) -> ShardId {
   ShardId(account * @shards / @accounts)
 }
 
+pub fn Layout.is_ledger_of(self, shard: ShardId, ledger: Ledger) -> Bool {
+  @has_shard(shard) and ledger.accounts == @accounts_of(shard)
+}
+
 pub fn Layout.first_owner(self, shard: ShardId) -> NodeId { NodeId(Int(shard) % @nodes) }
 
 // Times are measured from the start of cycle 0. The result is also how many cycles have ended.
-pub fn Layout.cycle_at(self, time: Duration) -> Cycle { time / @cycle_length }
+pub fn Layout.cycle_at(self, time: Duration) -> Cycle {
+  claim if time >= 0s {
+    every cycle: Cycle { @has_ended(cycle, time) == (cycle < result) }
+  }
+
+  time / @cycle_length
+}
+
+pub spec fn Layout.has_ended(self, cycle: Cycle, time: Duration) -> Bool {
+  (cycle + 1) * @cycle_length.micros() <= time.micros()
+}
 
 test "shards split the accounts as evenly as they can" {
   layout = Layout { nodes: 2, shards: 3, accounts: 7, cycle_length: 1m }

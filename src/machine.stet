@@ -1,5 +1,6 @@
 // The simulated computer that a node runs on. Its disk takes time to save, and a crash leaves
 // nothing but what's on that disk.
+import ./conduct { Past, is_state_of, leads, replay_joined, replay_later, replay_saves }
 import ./custody { Custody, NodeId }
 import ./dice { Dice }
 import ./layout { Layout, ShardId }
@@ -19,8 +20,12 @@ pub type Input = message(ToNode) | tick | move(ShardId, to: NodeId)
 type Queued { effect: Effect, ready_at: Duration }
 
 pub type Machine {
-  id: NodeId,
-  layout: Layout,
+  pub readonly id: NodeId,
+  pub readonly layout: Layout,
+  pub readonly clock: Duration = 0s,
+
+  // Every message that its node has been given, before or since a crash.
+  pub readonly heard: ProofOnly<List<ToNode>> = proof_only([]),
 
   // The memory, which a crash wipes.
   node: Node?,
@@ -29,6 +34,42 @@ pub type Machine {
   // The disk.
   pub readonly saved: List<Custody>,
   pub readonly invoices: List<Issued> = [],
+}
+  claim @clock >= 0s and is_state_of(@saved, @id, @layout)
+
+  // The memory is the disk with the queued saves made, and each queued effect will be allowed when
+  // its turn comes.
+  claim match @node {
+    some(node) => (node.id, node.layout) == (@id, @layout)
+      and leads(
+        @saved,
+        effects_in(@queue),
+        Past { layout: @layout, heard: @heard, now: @clock },
+        node.shards,
+      )
+    none => @queue.is_empty()
+  }
+
+  // No cycle is invoiced before it ends.
+  claim every issued in @invoices { @layout.has_ended(issued.invoice.cycle, issued.time) }
+
+  claim every method { @id == old @id and @layout == old @layout }
+
+spec fn effects_in(queue: Deque<Queued>) -> [Effect] { queue.items().map(queued => queued.effect) }
+
+pub spec fn Machine.past(self) -> Past { Past { layout: @layout, heard: @heard, now: @clock } }
+
+// Just these effects have reached the disk or the network since `before`, and each was allowed.
+pub spec fn Machine.has_done(self, effects: [Effect], before: Machine) -> Bool {
+  leads(before.saved, effects, @past(), @saved)
+    and @invoices.map(issued => issued.invoice)
+      == before.invoices.map(issued => issued.invoice)
+        + effects.flat_map(effect => effect.invoices())
+    and identical(@heard, before.heard)
+}
+
+pub spec fn Machine.has_disk_of(self, other: Machine) -> Bool {
+  identical(@saved, other.saved) and @invoices == other.invoices
 }
 
 pub fn Machine.new(id: NodeId, layout: Layout) -> Machine {
@@ -46,13 +87,33 @@ pub fn Machine.is_idle(self) -> Bool { @is_up() and @queue.is_empty() }
 // Lets the node act, unless it's down, and queues its effects. If there are any, it returns the
 // time when `complete` will have finished them all.
 pub fn Machine.run(edit self, take input: Input, now: Duration, edit dice: Dice) -> Duration? {
+  require now >= @clock
+
+  claim @clock == now and @has_disk_of(old self)
+  claim every message in @heard {
+    (old self).past().has_heard(message) or identical(old input, :message(message))
+  }
+
+  @advance(now)
+  if input is :message(message) { @hear(proof_only(message)) }
+  spec past = @past()
+  spec queued = effects_in(@queue)
   edit node = @node else return none
+  spec memory = node.shards
+  spec told = if input is :message(message) {
+    Past { ..past, heard: [message], now: 0s }
+  } else {
+    Past { ..past, heard: [] }
+  }
+
   effects = match take input {
     :message(message) => node.receive(message)
     :tick => node.tick(now)
     :move(shard, to) => node.move_shard(shard, to)
   }
 
+  proof replay_later(memory, effects, told, past)
+  proof replay_joined(@saved, queued, effects, past)
   if effects.is_empty() { return none }
 
   var ready_at = now
@@ -61,15 +122,37 @@ pub fn Machine.run(edit self, take input: Input, now: Duration, edit dice: Dice)
   }
 
   if @queue.last() is some(last) { ready_at = max(ready_at, last.ready_at) }
-  for effect in take effects { @queue.push_back(Queued { effect, ready_at }) }
+  enqueue(edit @queue, effects, ready_at)
   ready_at
+}
+
+fn enqueue(edit queue: Deque<Queued>, take effects: List<Effect>, ready_at: Duration) {
+  claim identical(effects_in(queue), effects_in(old queue) + old effects)
+
+  for at, effect in take effects {
+    invariant identical(effects_in(queue), effects_in(old queue) + (old effects)[..at])
+
+    queue.push_back(Queued { effect, ready_at })
+  }
 }
 
 // Returns the effects that are ready, in order. Their saves are now on the disk, and their packets
 // are for the caller to send.
 pub fn Machine.complete(edit self, now: Duration) -> List<Effect> {
+  require now >= @clock
+
+  claim @clock == now and @has_done(result, old self)
+
+  @advance(now)
   var done = List<Effect>()
-  while @queue.first() is some(first) and first.ready_at <= now { done.push(@complete_first(now)) }
+  while @queue.first() is some(first) and first.ready_at <= now {
+    invariant @clock == now
+      and @id == old @id
+      and @layout == old @layout
+      and @has_done(done, old self)
+
+    done.push(@complete_first())
+  }
 
   done
 }
@@ -84,9 +167,22 @@ pub fn Machine.send_early(edit self) -> List<Effect> {
 // Cuts the power. The disk finishes any number of the queued saves, in order, and nothing more is
 // sent. It returns the saves that were finished, and how many were lost.
 pub fn Machine.crash(edit self, now: Duration, edit dice: Dice) -> (List<Effect>, Int) {
+  require now >= @clock
+
+  claim @clock == now and @has_done(result.0, old self)
+
+  @advance(now)
   @drop_sends()
   var done = List<Effect>()
-  for _ in 0..dice.below(@queue.size + 1) { done.push(@complete_first(now)) }
+  for _ in 0..dice.below(@queue.size + 1) {
+    invariant @clock == now
+      and @id == old @id
+      and @layout == old @layout
+      and @has_done(done, old self)
+
+    done.push(@complete_first())
+  }
+
   lost = @queue.size
   @queue.clear()
   @node = none
@@ -99,14 +195,45 @@ pub fn Machine.restart(edit self) {
   @node = Node(@id, @layout, @saved)
 }
 
-fn Machine.drop_sends(edit self) { @queue.retain(queued => queued.effect is :save(_, _)) }
+fn Machine.advance(edit self, now: Duration) {
+  proved require now >= @clock
 
-fn Machine.complete_first(edit self, now: Duration) -> Effect {
+  claim identical(self, Machine { ..old self, clock: now })
+
+  proof replay_later(@saved, effects_in(@queue), @past(), Past { ..@past(), now })
+  @clock = now
+}
+
+fn Machine.hear(edit self, message: ProofOnly<ToNode>) {
+  claim identical(@heard, old @heard + [message])
+
+  proof replay_later(@saved, effects_in(@queue), @past(), Past {
+    ..@past(),
+    heard: @heard + [message],
+  })
+
+  @heard = proof_only(@heard + [message])
+}
+
+fn Machine.drop_sends(edit self) {
+  spec effects = effects_in(@queue)
+  proof replay_saves(@saved, effects, @past())
+  @queue.retain(queued => queued.effect is :save(_, _))
+  prove identical(effects_in(@queue), effects.filter(effect => effect is :save(_, _)))
+}
+
+fn Machine.complete_first(edit self) -> Effect {
+  claim @clock == old @clock and @has_done([result], old self)
+
+  spec past = @past()
+  spec effects = effects_in(@queue)
   Queued { effect, .. } = @queue.pop_front() else panic("nothing is queued")
+  prove identical(effects, [effect] + effects_in(@queue))
+  proof replay_joined(@saved, [effect], effects_in(@queue), past)
   if effect is :save(shard, change) {
     @saved[Int(shard)].apply(change)
     if change is :close_cycle(invoices) {
-      for invoice in invoices { @invoices.push(Issued { invoice, node: @id, time: now }) }
+      @invoices.append(invoices.map(invoice => Issued { invoice, node: @id, time: @clock }))
     }
   }
 

@@ -1,6 +1,6 @@
 // All that travels over the network.
 import ./custody { NodeId, Offer, Route }
-import ./layout { ShardId }
+import ./layout { Layout, ShardId }
 import ./planner { Load }
 import ./usage { Record, RecordId, SenderId }
 
@@ -9,3 +9,13 @@ pub type ToNode = submit(Record) | offer(ShardId, Offer) | confirm(ShardId, epoc
 pub type ToSender = acknowledge(RecordId) | redirect(ShardId, Route)
 
 pub type Packet = to_node(NodeId, ToNode) | to_sender(SenderId, ToSender)
+
+// The message is about an account or a shard that exists, and an offer has its own shard's ledger.
+pub fn ToNode.fits(self, layout: Layout) -> Bool {
+  match self {
+    :submit(record) => layout.has_account(record.account)
+    :offer(shard, offer) => layout.is_ledger_of(shard, offer.ledger)
+    :confirm(shard, _) => layout.has_shard(shard)
+    :load(_) => true
+  }
+}

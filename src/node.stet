@@ -1,19 +1,34 @@
 // The rules that a billing node follows. They use no clock, disk or network: each call is given
 // what happened, and returns what to do about it.
 import ./balancer { Balancer }
+import ./conduct { Past, is_state_of, leads, replay_joined, replay_loads }
 import ./custody { Change, Custody, Event, NodeId, Reply }
 import ./layout { Layout, ShardId }
 import ./ledger { Ledger }
 import ./messages { Packet, ToNode }
+import ./usage { Invoice }
 
 // A node's host must carry out its effects in order, and send nothing until all the saves before
 // it are on the disk. That includes the saves from earlier calls.
 pub type Effect = save(ShardId, Change) | send(Packet)
 
-pub type Node { id: NodeId, layout: Layout, pub readonly shards: List<Custody>, balancer: Balancer }
+pub spec fn Effect.invoices(self) -> [Invoice] {
+  if self is :save(_, :close_cycle(invoices)) { invoices } else { [] }
+}
+
+pub type Node {
+  pub readonly id: NodeId,
+  pub readonly layout: Layout,
+  pub readonly shards: List<Custody>,
+  balancer: Balancer,
+}
+  claim is_state_of(@shards, @id, @layout)
+  claim every method { @id == old @id and @layout == old @layout }
 
 // What's on a node's disk before it first starts.
 pub fn first_state(id: NodeId, layout: Layout) -> List<Custody> {
+  claim is_state_of(result, id, layout)
+
   List.filled_by(layout.shards, at => {
     shard = ShardId(at)
     Custody(id, layout.first_owner(shard), Ledger(layout.accounts_of(shard)))
@@ -23,12 +38,18 @@ pub fn first_state(id: NodeId, layout: Layout) -> List<Custody> {
 // Starts a node from what it saved. There's no recovery step, since `tick` finds any work that a
 // crash interrupted.
 pub fn Node.new(id: NodeId, layout: Layout, take saved: List<Custody>) -> Node {
+  proved require is_state_of(saved, id, layout)
+
   Node { id, layout, shards: saved, balancer: Balancer(id) }
 }
 
 pub fn Node.owns(self, shard: ShardId) -> Bool { @shards[Int(shard)].is_owner() }
 
 pub fn Node.receive(edit self, take message: ToNode) -> List<Effect> {
+  require message.fits(@layout)
+
+  claim leads(old @shards, result, Past { layout: @layout, heard: [old message], now: 0s }, @shards)
+
   match take message {
     :submit(record) => @handle(@layout.shard_of(record.account), :submitted(record))
     :offer(shard, offer) => @handle(shard, :offered(offer))
@@ -42,36 +63,75 @@ pub fn Node.receive(edit self, take message: ToNode) -> List<Effect> {
 
 // Starts to hand over a shard. It does nothing unless this node is the owner.
 pub fn Node.move_shard(edit self, shard: ShardId, to: NodeId) -> List<Effect> {
+  require @layout.has_shard(shard) and @layout.has_node(to)
+
+  claim every past: Past {
+    if past.layout == @layout { leads(old @shards, result, past, @shards) }
+  }
+
   if not @owns(shard) { return [] }
-  @handle(shard, :move_wanted(to)) + @handle(shard, :offer_due)
+  release = @handle(shard, :move_wanted(to))
+  offer = @handle(shard, :offer_due)
+  prove every past: Past {
+    if past.layout == @layout { leads(old @shards, release + offer, past, @shards) }
+  } by {
+    replay_joined(old @shards, release, offer, past)
+  }
+
+  release + offer
 }
 
 // Invoices every cycle that has ended, repeats every offer that hasn't been confirmed, and
 // rebalances.
 pub fn Node.tick(edit self, now: Duration) -> List<Effect> {
+  require now >= 0s
+
+  claim leads(old @shards, result, Past { layout: @layout, heard: [], now }, @shards)
+
   var effects = List<Effect>()
   last_ended = @layout.cycle_at(now) - 1
+  spec past = Past { layout: @layout, heard: [], now }
   for at in 0..@shards.size {
+    invariant @layout == old @layout and @id == old @id
+    invariant leads(old @shards, effects, past, @shards)
+
     if @shards[at].ledger is none { continue }
 
     // After a long crash or move, a shard may be several cycles behind.
     loop {
+      invariant @layout == old @layout and @id == old @id
+      invariant leads(old @shards, effects, past, @shards)
+
       closing = @handle(ShardId(at), :cycle_ended(last_ended))
+      proof replay_joined(old @shards, effects, closing, past)
       if closing.is_empty() { break }
       effects.append(closing)
     }
 
-    effects.append(@handle(ShardId(at), :offer_due))
+    offer = @handle(ShardId(at), :offer_due)
+    proof replay_joined(old @shards, effects, offer, past)
+    effects.append(offer)
   }
 
-  effects + @rebalance(now)
+  rebalancing = @rebalance(now)
+  proof replay_joined(old @shards, effects, rebalancing, past)
+  effects + rebalancing
 }
 
 fn Node.rebalance(edit self, now: Duration) -> List<Effect> {
+  claim every past: Past {
+    if past.layout == @layout { leads(old @shards, result, past, @shards) }
+  }
+
   match @balancer.tick(now) {
     some(:announce(load)) => {
       others = List.filled_by(@layout.nodes, id => NodeId(id)).filter(id => id != @id)
-      others.map(id => Effect.send(:to_node(id, :load(load))))
+      sends = others.map(id => Effect.send(:to_node(id, :load(load))))
+      prove every past: Past { leads(@shards, sends, past, @shards) } by {
+        replay_loads(@shards, sends, past)
+      }
+
+      sends
     }
     some(:give(move)) => @move_shard(move.shard, move.to)
     none => []
@@ -80,6 +140,14 @@ fn Node.rebalance(edit self, now: Duration) -> List<Effect> {
 
 // Every change to a shard is made here.
 fn Node.handle(edit self, shard: ShardId, event: Event) -> List<Effect> {
+  proved require is_about(@layout, shard, event)
+
+  claim every past: Past {
+    if past.layout == @layout and explains(past, shard, event) {
+      leads(old @shards, result, past, @shards)
+    }
+  }
+
   reaction = @shards[Int(shard)].react(event)
   var effects = List<Effect>()
   if reaction.change is some(change) {
@@ -92,6 +160,28 @@ fn Node.handle(edit self, shard: ShardId, event: Event) -> List<Effect> {
   if reaction.reply is some(reply) { effects.push(:send(packet_for(shard, reply))) }
 
   effects
+}
+
+// The event has been brought to the right shard.
+spec fn is_about(layout: Layout, shard: ShardId, event: Event) -> Bool {
+  layout.has_shard(shard) and match event {
+    :submitted(record) =>
+      layout.has_account(record.account) and layout.shard_of(record.account) == shard
+    :offered(offer) => layout.is_ledger_of(shard, offer.ledger)
+    :move_wanted(to) => layout.has_node(to)
+    :cycle_ended(_) | :offer_due | :confirmed(_) => true
+  }
+}
+
+// The event comes from a message that the node has heard, or from the time.
+spec fn explains(past: Past, shard: ShardId, event: Event) -> Bool {
+  match event {
+    :submitted(record) => past.has_heard(:submit(record))
+    :cycle_ended(cycle) => past.layout.has_ended(cycle, past.now)
+    :offered(offer) => past.has_heard(:offer(shard, offer))
+    :confirmed(epoch) => past.has_heard(:confirm(shard, epoch))
+    :move_wanted(_) | :offer_due => true
+  }
 }
 
 fn packet_for(shard: ShardId, reply: Reply) -> Packet {
