@@ -5,7 +5,7 @@ import ./conduct { Past, is_state_of, leads, replay_joined, replay_loads }
 import ./custody { Change, Custody, Event, NodeId, Reply }
 import ./layout { Layout, ShardId }
 import ./ledger { Ledger }
-import ./messages { Packet, ToNode }
+import ./messages { Packet, ToNode, ToSender }
 import ./usage { Invoice }
 
 // A node's host must carry out its effects in order, and send nothing until all the saves before
@@ -50,6 +50,25 @@ pub fn Node.receive(edit self, take message: ToNode) -> List<Effect> {
 
   claim leads(old @shards, result, Past { layout: @layout, heard: [old message], now: 0s }, @shards)
 
+  // An owner acknowledges a record, and any other node says where its shard went.
+  claim if old message is :submit(record) {
+    spec shard = @layout.shard_of(record.account)
+    spec custody = (old @shards)[Int(shard)]
+    result.last() is some(:send(:to_sender(sender, reply)))
+      and sender == record.id.sender
+      and reply
+        == if custody.is_owner() {
+          ToSender.acknowledge(record.id)
+        } else {
+          :redirect(shard, custody.route)
+        }
+  }
+
+  // An offer is confirmed, which the first claim allows only once its epoch is on the disk.
+  claim if old message is :offer(shard, offer) {
+    result.last() == :send(:to_node(offer.giver, :confirm(shard, offer.route.epoch)))
+  }
+
   match take message {
     :submit(record) => @handle(@layout.shard_of(record.account), :submitted(record))
     :offer(shard, offer) => @handle(shard, :offered(offer))
@@ -88,12 +107,20 @@ pub fn Node.tick(edit self, now: Duration) -> List<Effect> {
 
   claim leads(old @shards, result, Past { layout: @layout, heard: [], now }, @shards)
 
+  claim every at, custody in old @shards {
+    is_tended(custody, ShardId(at), @shards[at], result, @layout, now)
+  }
+
   var effects = List<Effect>()
   last_ended = @layout.cycle_at(now) - 1
   spec past = Past { layout: @layout, heard: [], now }
   for at in 0..@shards.size {
     invariant @layout == old @layout and @id == old @id
     invariant leads(old @shards, effects, past, @shards)
+    invariant every later in at..@shards.size { identical(@shards[later], (old @shards)[later]) }
+    invariant every done in 0..at {
+      is_tended((old @shards)[done], ShardId(done), @shards[done], effects, @layout, now)
+    }
 
     if @shards[at].ledger is none { continue }
 
@@ -101,6 +128,15 @@ pub fn Node.tick(edit self, now: Duration) -> List<Effect> {
     loop {
       invariant @layout == old @layout and @id == old @id
       invariant leads(old @shards, effects, past, @shards)
+      invariant every later in at + 1..@shards.size {
+        identical(@shards[later], (old @shards)[later])
+      }
+
+      invariant every done in 0..at {
+        is_tended((old @shards)[done], ShardId(done), @shards[done], effects, @layout, now)
+      }
+
+      invariant @shards[at].route == (old @shards)[at].route and @shards[at].ledger is not none
 
       closing = @handle(ShardId(at), :cycle_ended(last_ended))
       proof replay_joined(old @shards, effects, closing, past)
@@ -118,7 +154,26 @@ pub fn Node.tick(edit self, now: Duration) -> List<Effect> {
   effects + rebalancing
 }
 
+// An owner has invoiced every cycle that has ended, and a giver has repeated its offer.
+spec fn is_tended(
+  before: Custody,
+  shard: ShardId,
+  after: Custody,
+  effects: [Effect],
+  layout: Layout,
+  now: Duration,
+) -> Bool {
+  if before.is_owner() {
+    after.ledger is some(ledger) and not layout.has_ended(ledger.open_cycle, now)
+  } else {
+    not before.is_giving() or any effect in effects {
+      effect is :send(:to_node(_, :offer(offered, _))) and offered == shard
+    }
+  }
+}
+
 fn Node.rebalance(edit self, now: Duration) -> List<Effect> {
+  claim every at, custody in @shards { identical(custody.ledger, (old @shards)[at].ledger) }
   claim every past: Past {
     if past.layout == @layout { leads(old @shards, result, past, @shards) }
   }
