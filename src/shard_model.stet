@@ -1,31 +1,30 @@
 // A proof that the handoff protocol is safe, whatever the network does. The program never runs it.
 //
-// A Cluster is one shard's Custody on each of any number of nodes, and all that they ever sent.
-// `step` runs the real `react` and `apply`. It may deliver anything that was sent, at any later
-// time and as often as it likes, or never. A crash needs no step of its own: a Custody is all
-// saved, and a change that wasn't saved sent no reply, so it's as if its event had been lost.
-import ./custody { Change, Custody, Event, NodeId, Reply, Offer, Route }
+// A ShardModel is what each of any number of nodes has on its disk for one shard, and all that they
+// ever sent about it. Saving and sending are separate steps, and either may happen at any time when
+// the disk allows it. So a save's reply may come much later, many times or never.
+import ./custody { Change, Custody, NodeId, Offer, Reply, Route }
 import ./ledger { Accounts, Ledger }
 import ./usage { Cycle, Invoice, Record }
 
-pub type Cluster {
-  nodes: List<Custody>,
-  offers: List<Offer> = [],
-  confirmed_epochs: List<Int> = [],
+pub type ShardModel {
+  pub readonly nodes: List<Custody>,
+  pub readonly offers: List<Offer> = [],
+  pub readonly confirmed_epochs: List<Int> = [],
 
   // No node can see these: the latest move, who made it, and the one true ledger.
-  baton: Route,
-  giver: Int,
-  books: Ledger,
+  pub readonly baton: Route,
+  pub readonly giver: Int,
+  pub readonly books: Ledger,
 
   // The invoices that any node issued, with one list for each time that it closed a cycle.
-  closes: List<List<Invoice>> = [],
+  pub readonly closes: List<List<Invoice>> = [],
 
   // The proof follows one record, which may be any. Once an owner has accepted it, `due` is the
   // cycle whose invoice it belongs on.
-  watched: Record,
-  due: Cycle? = none,
-  is_acknowledged: Bool = false,
+  pub readonly watched: Record,
+  pub readonly due: Cycle? = none,
+  pub readonly is_acknowledged: Bool = false,
 }
   claim every at, custody in @nodes { Int(custody.node) == at }
   claim 0 <= Int(@baton.owner) < @nodes.size and 0 <= @giver < @nodes.size
@@ -96,123 +95,130 @@ spec fn is_harmless(
       or (route == baton and identical(ledger, books)))
 }
 
-pub fn Cluster.new(
+pub fn ShardModel.new(
   node_count: Size,
   first_owner: Size,
   accounts: Accounts,
   watched: Record,
-) -> Cluster {
+) -> ShardModel {
   require first_owner < node_count and accounts.has(watched.account)
 
   books = Ledger(accounts)
   nodes = List.filled_by(node_count, at => Custody(NodeId(at), NodeId(first_owner), books))
   baton = Route { epoch: 0, owner: NodeId(first_owner) }
-  Cluster { nodes, baton, giver: first_owner, books, watched }
+  ShardModel { nodes, baton, giver: first_owner, books, watched }
 }
 
 // All that the proof assumes: messages aren't forged, a move names a node that exists, and no two
 // records have the same id.
-spec fn Cluster.may_happen(self, at: Int, event: Event) -> Bool {
-  match event {
-    :offered(offer) => Int(offer.route.owner) == at
-      and any sent in @offers { identical(sent, offer) }
-    :confirmed(epoch) => @confirmed_epochs.has(epoch)
-    :move_wanted(to) => 0 <= Int(to) < @nodes.size
-    :submitted(record) => record.id != @watched.id or record == @watched
-    :cycle_ended(_) | :offer_due => true
+pub spec fn ShardModel.may_save(self, at: Int, change: Change) -> Bool {
+  0 <= at < @nodes.size and @nodes[at].may_save(change) and match change {
+    :adopt(offer) => Int(offer.route.owner) == at and @has_offer(offer)
+    :drop_ledger => @confirmed_epochs.has(@nodes[at].route.epoch)
+    :release(to) => 0 <= Int(to) < @nodes.size
+    :accept(record) => record.id != @watched.id or record == @watched
+    :close_cycle(_) => true
   }
 }
 
-pub fn Cluster.step(edit self, at: Size, event: Event) {
-  proved require at < @nodes.size and @may_happen(at, event)
-
-  // When a record first reaches the owner, it's acknowledged. It's due in its own cycle, or if that
-  // was invoiced already, in the next one that wasn't. After that, its place never changes.
-  claim if event == :submitted(@watched) and (old @nodes)[at].is_owner() { @is_acknowledged }
-  claim @due
-    == if old @due is none and @is_acknowledged {
-      max(@watched.cycle, (old @closes).size)
-    } else {
-      old @due
+pub spec fn ShardModel.may_send(self, at: Int, reply: Reply) -> Bool {
+  0 <= at < @nodes.size and @nodes[at].may_send(reply) and match reply {
+    :confirm(_, epoch) => any offer in @offers {
+      offer.route.epoch == epoch and Int(offer.route.owner) == at
     }
+    :acknowledge(_) | :redirect(_, _) | :offer(_) => true
+  }
+}
 
-  // An owner that's told of a cycle's end issues its invoices, and those are never withdrawn.
-  claim if event is :cycle_ended(cycle)
-      and cycle >= (old @closes).size
-      and (old @nodes)[at].is_owner() {
-    @closes.size == (old @closes).size + 1
+pub spec fn ShardModel.has_offer(self, offer: Offer) -> Bool {
+  any sent in @offers { identical(sent, offer) }
+}
+
+pub fn ShardModel.save(edit self, at: Size, change: Change) {
+  proved require @may_save(at, change)
+
+  // A record is due in its own cycle, or if that was invoiced before it arrived, in the next one
+  // that wasn't. After that, its place never changes.
+  claim if change == :accept(@watched) {
+    old @due is none and @due == max(@watched.cycle, (old @closes).size)
+  } else {
+    @due == old @due
   }
 
-  claim (old @closes).is_prefix_of(@closes)
+  // Invoices are never withdrawn.
+  claim @closes
+    == if change is :close_cycle(invoices) { old @closes + [invoices] } else { old @closes }
 
-  reaction = @nodes[at].react(event)
-  if reaction.change is some(change) { @nodes[at].apply(change) }
-
-  match reaction.change {
-    some(:release(_)) => {
+  @nodes[at].apply(change)
+  match change {
+    :release(_) => {
       @baton = @nodes[at].route
       @giver = at
     }
-    some(:accept(record)) => {
+    :accept(record) => {
       if record == @watched { @due = max(record.cycle, @closes.size) }
       @books.accept(record)
     }
-    some(:close_cycle(invoices)) => {
+    :close_cycle(invoices) => {
       @closes.push(invoices)
       @books.close_cycle()
     }
-    else => {}
-  }
-
-  match reaction.reply {
-    some(:offer(offer)) => @offers.push(offer)
-    some(:confirm(_, epoch)) => @confirmed_epochs.push(epoch)
-    some(:acknowledge(id)) if id == @watched.id => @is_acknowledged = true
-    else => {}
+    :adopt(_) | :drop_ledger => {}
   }
 }
 
-pub proof fn never_two_owners(cluster: Cluster, a: Size, b: Size) {
-  require a < cluster.nodes.size and b < cluster.nodes.size
+pub fn ShardModel.send(edit self, at: Size, reply: Reply) {
+  proved require @may_send(at, reply)
 
-  claim if cluster.nodes[a].is_owner() and cluster.nodes[b].is_owner() { a == b }
+  match reply {
+    :offer(offer) => @offers.push(offer)
+    :confirm(_, epoch) => @confirmed_epochs.push(epoch)
+    :acknowledge(id) => if id == @watched.id { @is_acknowledged = true }
+    :redirect(_, _) => {}
+  }
+}
+
+pub proof fn never_two_owners(model: ShardModel, a: Size, b: Size) {
+  require a < model.nodes.size and b < model.nodes.size
+
+  claim if model.nodes[a].is_owner() and model.nodes[b].is_owner() { a == b }
 }
 
 // If nobody owns the shard, a node is offering the true ledger to one that will adopt it.
-pub proof fn never_lost(cluster: Cluster) {
-  spec receiver = cluster.nodes[Int(cluster.baton.owner)]
-  claim (receiver.is_owner() and holds(receiver, cluster.baton, cluster.books))
-    or (cluster.nodes[cluster.giver].react(:offer_due).reply is some(:offer(offer))
+pub proof fn never_lost(model: ShardModel) {
+  spec receiver = model.nodes[Int(model.baton.owner)]
+  claim (receiver.is_owner() and holds(receiver, model.baton, model.books))
+    or (model.nodes[model.giver].react(:offer_due).reply is some(:offer(offer))
       and offer.route.owner == receiver.node
-      and identical(offer.ledger, cluster.books)
+      and identical(offer.ledger, model.books)
       and receiver.react(:offered(offer)).change is some(:adopt(_)))
 }
 
 // No two invoices are for the same account and cycle, whichever nodes issued them.
-pub proof fn never_invoiced_twice(cluster: Cluster, a: (Size, Size), b: (Size, Size)) {
-  require a.0 < cluster.closes.size and a.1 < cluster.closes[a.0].size
-  require b.0 < cluster.closes.size and b.1 < cluster.closes[b.0].size
+pub proof fn never_invoiced_twice(model: ShardModel, a: (Size, Size), b: (Size, Size)) {
+  require a.0 < model.closes.size and a.1 < model.closes[a.0].size
+  require b.0 < model.closes.size and b.1 < model.closes[b.0].size
 
-  spec first = cluster.closes[a.0][a.1]
-  spec second = cluster.closes[b.0][b.1]
+  spec first = model.closes[a.0][a.1]
+  spec second = model.closes[b.0][b.1]
   claim if first.account == second.account and first.cycle == second.cycle { a == b }
 
   // Nor is a record listed twice, on one invoice or on two.
-  claim first.times_listed(cluster.watched) <= 1
-  claim if first.times_listed(cluster.watched) > 0 and second.times_listed(cluster.watched) > 0 {
+  claim first.times_listed(model.watched) <= 1
+  claim if first.times_listed(model.watched) > 0 and second.times_listed(model.watched) > 0 {
     a == b
   }
 }
 
 // An acknowledged record is on its account's invoice as soon as the cycle that it's due in is
 // closed.
-pub proof fn acknowledged_is_billed(cluster: Cluster) {
-  require cluster.is_acknowledged
+pub proof fn acknowledged_is_billed(model: ShardModel) {
+  require model.is_acknowledged
 
-  spec record = cluster.watched
-  spec position = record.account - cluster.books.accounts.first
-  claim cluster.due is some(due)
-    and (due >= cluster.closes.size
-      or (cluster.closes[due][position].account == record.account
-        and cluster.closes[due][position].times_listed(record) == 1))
+  spec record = model.watched
+  spec position = record.account - model.books.accounts.first
+  claim model.due is some(due)
+    and (due >= model.closes.size
+      or (model.closes[due][position].account == record.account
+        and model.closes[due][position].times_listed(record) == 1))
 }
