@@ -59,12 +59,12 @@ spec fn effects_in(queue: Deque<Queued>) -> [Effect] { queue.items().map(queued 
 
 pub spec fn Machine.past(self) -> Past { Past { layout: @layout, heard: @heard, now: @clock } }
 
+pub spec fn Machine.issued(self) -> [Invoice] { @invoices.map(issued => issued.invoice) }
+
 // Just these effects have reached the disk or the network since `before`, and each was allowed.
 pub spec fn Machine.has_done(self, effects: [Effect], before: Machine) -> Bool {
   leads(before.saved, effects, @past(), @saved)
-    and @invoices.map(issued => issued.invoice)
-      == before.invoices.map(issued => issued.invoice)
-        + effects.flat_map(effect => effect.invoices())
+    and @issued() == before.issued() + effects.flat_map(effect => effect.invoices())
     and identical(@heard, before.heard)
 }
 
@@ -238,4 +238,11 @@ fn Machine.complete_first(edit self) -> Effect {
   }
 
   effect
+}
+
+// Once nothing is queued, the disk has just what the memory has.
+pub proof fn disk_catches_up(machine: Machine) {
+  claim if machine.is_idle() {
+    machine.node is some(node) and identical(node.shards, machine.saved)
+  }
 }
