@@ -8,7 +8,7 @@
 //  4. The giver drops its copy, and remembers where the shard went.
 // Nothing depends on a timeout, so a node that's slow can't be mistaken for one that's gone.
 import ./ledger { Ledger }
-import ./usage { Cycle, Invoice, Record, RecordId }
+import ./usage { Cycle, Invoice, Record, RecordId, next_number }
 
 pub type NodeId = distinct Int
 
@@ -104,7 +104,7 @@ pub fn Custody.react(self, event: Event) -> Reaction {
   // A reply is true of the state that the change leaves.
   claim if result.reply is some(reply) {
     if result.change is some(change) {
-      if @is_meant_for(event) and @after(change) is some(next) { next.may_send(reply) }
+      if @may_save(change) and @after(change) is some(next) { next.may_send(reply) }
     } else {
       @may_send(reply)
     }
@@ -141,6 +141,10 @@ fn Custody.react_to_record(self, record: Record) -> Reaction {
 
 // Makes a change that `react` chose. A node does this in memory, and then again on its disk.
 pub fn Custody.apply(edit self, change: Change) {
+  proved require @may_save(change)
+
+  claim never panics except [next_number]
+
   match change {
     :accept(record) => {
       edit ledger = @ledger else panic("a record was accepted without the ledger")
@@ -150,7 +154,7 @@ pub fn Custody.apply(edit self, change: Change) {
       edit ledger = @ledger else panic("a cycle was closed without the ledger")
       ledger.close_cycle()
     }
-    :release(to) => @route = Route { epoch: @route.epoch + 1, owner: to }
+    :release(to) => @route = Route { epoch: next_number(@route.epoch), owner: to }
     :adopt(offer) => {
       @route = offer.route
       @ledger = offer.ledger
@@ -161,6 +165,8 @@ pub fn Custody.apply(edit self, change: Change) {
 
 // `apply`, in a form that claims can call. To a proof, it's none if `apply` doesn't return.
 pub fn Custody.after(self, change: Change) -> Custody? {
+  proved require @may_save(change)
+
   var next = copy self
   next.apply(change)
   next

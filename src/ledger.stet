@@ -1,6 +1,6 @@
 // The books of one shard. They move from node to node as a whole, so a new owner knows which
 // records were already accepted and which cycles were already invoiced.
-import ./usage { AccountId, Cycle, Invoice, Record, RecordId, invoice_for }
+import ./usage { AccountId, Cycle, Invoice, Record, RecordId, invoice_for, next_number }
 
 // The accounts from `first` up to, but not including, `end`.
 pub data Accounts { first: AccountId, end: AccountId } where 0 <= first <= end
@@ -67,5 +67,5 @@ pub fn Ledger.close_cycle(edit self) {
 
   closed = @open_cycle
   @unbilled.retain(record => record.cycle > closed)
-  @open_cycle += 1
+  @open_cycle = next_number(@open_cycle)
 }

@@ -6,7 +6,7 @@ import ./dice { Dice }
 import ./layout { Layout, ShardId }
 import ./messages { ToNode }
 import ./node { Effect, Node, first_state }
-import ./usage { Invoice }
+import ./usage { Invoice, next_number }
 
 const fastest_save = 1ms
 const slowest_save = 30ms
@@ -141,6 +141,7 @@ fn enqueue(edit queue: Deque<Queued>, take effects: List<Effect>, ready_at: Dura
 pub fn Machine.complete(edit self, now: Duration) -> List<Effect> {
   require now >= @clock
 
+  claim never panics except [next_number]
   claim @clock == now and @has_done(result, old self)
 
   @advance(now)

@@ -6,7 +6,7 @@ import ./custody { Change, Custody, Event, NodeId, Reply }
 import ./layout { Layout, ShardId }
 import ./ledger { Ledger }
 import ./messages { Packet, ToNode, ToSender }
-import ./usage { Invoice }
+import ./usage { Invoice, next_number }
 
 // A node's host must carry out its effects in order, and send nothing until all the saves before
 // it are on the disk. That includes the saves from earlier calls.
@@ -48,6 +48,7 @@ pub fn Node.owns(self, shard: ShardId) -> Bool { @shards[Int(shard)].is_owner() 
 pub fn Node.receive(edit self, take message: ToNode) -> List<Effect> {
   require message.fits(@layout)
 
+  claim never panics except [next_number, Balancer.note_record]
   claim leads(old @shards, result, Past { layout: @layout, heard: [old message], now: 0s }, @shards)
 
   // An owner acknowledges a record, and any other node says where its shard went.

@@ -6,6 +6,10 @@ pub type SenderId = Int
 // Billing cycles are numbered from 0.
 pub type Cycle = Int
 
+// Steps a cycle or an epoch. No run is long enough to overflow one, but a proof can't know that, so
+// this is the panic that the claims allow.
+pub fn next_number(number: Int) -> Int { number + 1 }
+
 // A sender numbers its records, and keeps a record's number when it sends it again.
 pub data RecordId { sender: SenderId, sequence: Int }
 
