@@ -18,6 +18,20 @@ pub type Sender {
   pending: Map<RecordId, Pending> = Map(),
   next_sequence: Int = 0,
 }
+  // A number is never given out again.
+  claim every method { @id == old @id and @next_sequence >= old @next_sequence }
+
+// The record is still being retried, just as it was made.
+spec fn is_pending(pending: Map<RecordId, Pending>, id: RecordId, record: Record) -> Bool {
+  pending.get(id) is some(each) and each.record == record
+}
+
+// The packets are only repeats of these records.
+spec fn are_retries(packets: [Packet], pending: Map<RecordId, Pending>) -> Bool {
+  every packet in packets {
+    packet is :to_node(_, :submit(record)) and any _, each in pending { each.record == record }
+  }
+}
 
 pub fn Sender.new(id: SenderId, layout: Layout) -> Sender {
   routes =
@@ -29,6 +43,17 @@ pub fn Sender.is_idle(self) -> Bool { @pending.is_empty() }
 
 // Makes a record of usage that happened just now, and returns it with the packet to send.
 pub fn Sender.submit(edit self, account: AccountId, units: u16, now: Duration) -> (Record, Packet) {
+  claim result.0.id == RecordId { sender: @id, sequence: old @next_sequence }
+    and @next_sequence > result.0.id.sequence
+  claim (result.0.account, result.0.units) == (account, units)
+    and is_pending(@pending, result.0.id, result.0)
+  claim result.1 is :to_node(_, :submit(sent)) and sent == result.0
+
+  // The record belongs to the cycle that's under way.
+  claim if now >= 0s {
+    @layout.has_ended(result.0.cycle - 1, now) and not @layout.has_ended(result.0.cycle, now)
+  }
+
   id = RecordId { sender: @id, sequence: @next_sequence }
   @next_sequence += 1
   record = Record { id, account, cycle: @layout.cycle_at(now), units }
@@ -37,6 +62,13 @@ pub fn Sender.submit(edit self, account: AccountId, units: u16, now: Duration) -
 }
 
 pub fn Sender.receive(edit self, message: ToSender, now: Duration) -> List<Packet> {
+  // Only its own acknowledgment makes a sender give a record up.
+  claim every id, each in old @pending {
+    message == :acknowledge(id) or is_pending(@pending, id, each.record)
+  }
+
+  claim are_retries(result, old @pending)
+
   var packets = List<Packet>()
   match message {
     :acknowledge(id) => _ = @pending.swap_remove(id)
@@ -58,6 +90,9 @@ pub fn Sender.receive(edit self, message: ToSender, now: Duration) -> List<Packe
 
 // Sends again each record that has waited too long.
 pub fn Sender.tick(edit self, now: Duration) -> List<Packet> {
+  claim every id, each in old @pending { is_pending(@pending, id, each.record) }
+  claim are_retries(result, old @pending)
+
   var packets = List<Packet>()
   for _, edit pending in @pending {
     if now - pending.sent_at < pending.wait { continue }
