@@ -32,3 +32,15 @@ test "a node sits out the plan after a shard has come or gone" {
   expect balancer.tick(10s) is none and balancer.tick(10.5s) is none
   expect balancer.tick(15s) is some(:announce(_))
 }
+
+test "each window is counted afresh" {
+  var balancer = busy()
+  _ = balancer.tick(10s)
+  balancer.note_record(ShardId(0))
+  expect balancer.tick(15s) is some(:announce(load)) and (load.window, load.total()) == (2, 1)
+}
+
+test "a count that spans more than one window isn't announced" {
+  var balancer = busy()
+  expect balancer.tick(15s) is none
+}

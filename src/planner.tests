@@ -36,3 +36,8 @@ test "busy nodes give to different idle ones, in whatever order their loads came
   expect planned(nodes) == [(0, 3), (10, 2)]
   expect plan(loads_of(nodes).reversed()) == plan(loads_of(nodes))
 }
+
+test "the gap has to be over a quarter of the busier load, and the shard at most two thirds of it" {
+  expect planned([[3500, 500], [3000]]) == [] and planned([[3500, 500], [2999]]) == [(1, 1)]
+  expect planned([[2000, 2000], [1001]]) == [] and planned([[2000, 2000], [1000]]) == [(0, 1)]
+}

@@ -29,3 +29,11 @@ test "a newer route is followed at once, and an older one is ignored" {
   expect sender.receive(:redirect(ShardId(0), Route { epoch: 1, owner: NodeId(1) }), 0s).is_empty()
   expect sender.submit(0, 5, 0s).1 is :to_node(owner, _) and owner == NodeId(2)
 }
+
+test "a newer route starts the retries again from the shortest wait" {
+  var sender = fresh()
+  _ = sender.submit(0, 5, 0s)
+  for second in 0..20 { _ = sender.tick(second * 1s) }
+  _ = sender.receive(:redirect(ShardId(0), Route { epoch: 1, owner: NodeId(1) }), 20s)
+  expect sender.tick(20.5s).is_empty() and sender.tick(21s).size == 1
+}

@@ -218,6 +218,60 @@ test "random crashes keep a node down for as long as the longest downtime" {
   )
 }
 
+test "each copy that the network makes of a message arrives, however late" {
+  weather = Weather { repeat: 100, delay: 100, max_delay: 1h }
+  var simulation = Simulation(Scenario { ..small(1), weather })
+  for _ in 0..20 {
+    simulation.send(:to_node(NodeId(0), :confirm(ShardId(0), 1)))
+  }
+
+  var arrivals = List<Duration>()
+  while simulation.agenda.pop() is some((time, happening)) {
+    if happening is :arrival(_) { arrivals.push(time) }
+  }
+
+  expect arrivals.size == 40 and arrivals[39] > 45m
+}
+
+test "a planned move waits for its shard's owner to restart" {
+  scenario = Scenario {
+    ..small(1),
+    crashes: [PlannedCrash { node: NodeId(0), time: 1s, downtime: 20s }],
+    moves: [PlannedMove { shard: ShardId(0), to: NodeId(1), time: 2s }],
+  }
+
+  outcome = run(scenario)
+  expect_sound(scenario, outcome)
+  expect outcome.history.any(entry => {
+    entry.event == :adopted(NodeId(1), ShardId(0), 1) and 21s < entry.time < 22s
+  })
+}
+
+test "faults go on until a planned move or crash that comes after the usage" {
+  scenario = each(
+    Scenario { ..small(1), moves: [PlannedMove { shard: ShardId(0), to: NodeId(1), time: 20s }] },
+    Scenario { ..small(1), crashes: [PlannedCrash { node: NodeId(0), time: 20s, downtime: 1s }] },
+  )
+
+  outcome = run(scenario)
+  expect_sound(scenario, outcome)
+  expect outcome.history.has(Entry { time: 20s, event: :faults_cleared })
+  expect outcome.counts.moves + outcome.counts.crashes == 1
+}
+
+test "a run's audit wants an invoice for each cycle that ended before the run did" {
+  var simulation = Simulation(small(1))
+  simulation.now = 3s
+  expect simulation.finish([]).violations
+    == List.filled_by(6, account => Violation.missing_invoice(account, 0))
+}
+
+test "a cluster gets two cycles, a minute and a second per node to settle" {
+  var simulation = Simulation(small(1))
+  simulation.crash(NodeId(0), 30s)
+  expect simulation.deadline() == 30s + 6s + 1m + 3s
+}
+
 type Few = Int where 1 <= it <= 5
 type Tenths = Int where 0 <= it <= 60
 
