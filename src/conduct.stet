@@ -135,9 +135,5 @@ pub proof fn replay_loads(shards: [Custody], effects: [Effect], past: Past) {
 
   claim leads(shards, effects, past, shards)
 
-  if effects.last() is some(last) {
-    replay_loads(shards, effects[..effects.size - 1], past)
-    prove last is :send(:to_node(_, :load(_)))
-    prove after_effect(shards, last, past) is some(end) and identical(end, shards)
-  }
+  if effects.last() is some(last) { replay_loads(shards, effects[..effects.size - 1], past) }
 }

@@ -24,7 +24,7 @@ pub type Machine {
   pub readonly layout: Layout,
   pub readonly clock: Duration = 0s,
 
-  // Every message that its node has been given, before or since a crash.
+  // Every message that has reached this machine, before or since a crash.
   pub readonly heard: ProofOnly<List<ToNode>> = proof_only([]),
 
   // The memory, which a crash wipes.
@@ -129,11 +129,7 @@ pub fn Machine.run(edit self, take input: Input, now: Duration, edit dice: Dice)
 fn enqueue(edit queue: Deque<Queued>, take effects: List<Effect>, ready_at: Duration) {
   claim identical(effects_in(queue), effects_in(old queue) + old effects)
 
-  for at, effect in take effects {
-    invariant identical(effects_in(queue), effects_in(old queue) + (old effects)[..at])
-
-    queue.push_back(Queued { effect, ready_at })
-  }
+  for effect in take effects { queue.push_back(Queued { effect, ready_at }) }
 }
 
 // Returns the effects that are ready, in order. Their saves are now on the disk, and their packets

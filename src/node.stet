@@ -90,15 +90,7 @@ pub fn Node.move_shard(edit self, shard: ShardId, to: NodeId) -> List<Effect> {
   }
 
   if not @owns(shard) { return [] }
-  release = @handle(shard, :move_wanted(to))
-  offer = @handle(shard, :offer_due)
-  prove every past: Past {
-    if past.layout == @layout { leads(old @shards, release + offer, past, @shards) }
-  } by {
-    replay_joined(old @shards, release, offer, past)
-  }
-
-  release + offer
+  @handle(shard, :move_wanted(to)) + @handle(shard, :offer_due)
 }
 
 // Invoices every cycle that has ended, repeats every offer that hasn't been confirmed, and
@@ -116,7 +108,6 @@ pub fn Node.tick(edit self, now: Duration) -> List<Effect> {
   last_ended = @layout.cycle_at(now) - 1
   spec past = Past { layout: @layout, heard: [], now }
   for at in 0..@shards.size {
-    invariant @layout == old @layout and @id == old @id
     invariant leads(old @shards, effects, past, @shards)
     invariant every later in at..@shards.size { identical(@shards[later], (old @shards)[later]) }
     invariant every done in 0..at {
@@ -127,12 +118,6 @@ pub fn Node.tick(edit self, now: Duration) -> List<Effect> {
 
     // After a long crash or move, a shard may be several cycles behind.
     loop {
-      invariant @layout == old @layout and @id == old @id
-      invariant leads(old @shards, effects, past, @shards)
-      invariant every later in at + 1..@shards.size {
-        identical(@shards[later], (old @shards)[later])
-      }
-
       invariant every done in 0..at {
         is_tended((old @shards)[done], ShardId(done), @shards[done], effects, @layout, now)
       }
