@@ -74,7 +74,8 @@ type Simulation {
   counts: Counts = Counts {},
 }
 
-pub fn run(scenario: Scenario) -> Outcome {
+// It can read no clock, file or real randomness, so the scenario alone decides the run.
+pub fn run(scenario: Scenario) -> Outcome uses nothing {
   var simulation = Simulation(scenario)
   loop {
     (time, happening) = simulation.agenda.pop() else panic("a tick is always on the agenda")
