@@ -13,7 +13,8 @@
 4. A record that arrives after its cycle was invoiced is on the next invoice, marked late. Any other is on its own cycle's invoice, unmarked.
 5. An invoice's total is the sum of its records.
 6. A shard never has two owners, and is never lost in a move.
-7. The same seed and options give the same run.
+7. No cycle is invoiced before it ends.
+8. The same seed and options give the same run.
 
 ## Other rules
 - Nodes, shards, accounts, senders and cycles are numbered from 0. Record `2-17` is sender 2's record number 17.

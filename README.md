@@ -59,21 +59,44 @@ src/simulator.stet drives those rules, and src/audit.stet judges the result.
 
 ## What's proved
 
-src/safety.stet runs the real rules for one shard on any number of nodes, with messages lost, delayed, repeated and reordered in any way. It assumes that messages aren't forged, that no two records have the same id, and that a node saves each change whole before it replies. It's about the steps that don't panic. Then:
+src/safety.stet runs a cluster of any size on the simulator's real nodes, save queues and disks. Messages may be lost, delayed, repeated and reordered in any way, and a record may be sent to any node. Any node may crash at any point, keep any number of its queued saves, in order, and restart. So it covers every way for a move and a crash to straddle a close. Going by what's on the disks and what was sent:
 
-- The shard never has two owners. While it has none, a node is offering its up-to-date ledger to one that will take it.
-- An owner acknowledges a record that reaches it, and invoices the open cycle when it's told that this has ended.
-- Each cycle that's been closed has exactly one invoice for each of the shard's accounts.
-- No record is billed twice, and none is billed unless an owner accepted it.
-- An acknowledged record is on its account's invoice for its own cycle, or for the next open cycle if its own was invoiced before it arrived, as soon as that cycle is closed.
+- A shard never has two owners. Its up-to-date ledger is always on a disk: the owner's, or that of a giver whose receiver has yet to adopt it.
+- An account never has two invoices for a cycle, and has one for each cycle that its shard's owner has closed.
+- No cycle is invoiced before it ends.
+- No record is billed twice, on another account's invoice, or without having been submitted.
+- An acknowledged record is on its own cycle's invoice, or on the next one if that was issued before the record arrived. Until that cycle is closed, it's in the up-to-date ledger.
 - An invoice's total is the sum of its records, and just the ones from earlier cycles are marked late.
 
-It's also proved that each account is in exactly one shard, and that the shard chosen to even out two nodes leaves both with less measured load than the busier one had.
+These hold of each part, wherever the program uses it:
+
+- A node sends nothing until its disk backs that up. Its memory is always its disk plus the queued saves, so the two agree once the queue is empty.
+- A node answers every record and confirms every offer. An owner's answer is an acknowledgment, and any other node's is a redirect. On each tick, an owner invoices every cycle that has ended, and a giver repeats its offer.
+- Making a change never panics, in memory or on the disk, unless a 64-bit epoch or cycle number overflows. Each account is in exactly one shard, and a record only reaches the ledger that has its account.
+- A sender gives each record a new id and the cycle that's under way. It resends records unchanged, and gives one up only for its own acknowledgment.
+- The shard chosen to even out two nodes leaves both with less measured load than the busier one had.
+
+The proof is in layers. src/conduct.stet says what a node may save and send, and src/node.stet and src/machine.stet are proved to keep to that. src/shard_model.stet proves the protocol for one shard, and src/witness.stet matches each real effect to one of its steps.
+
+### Where the proofs stop
+
+- They assume that messages aren't forged or damaged, that no two senders have the same id, that clocks agree, and that a save is whole and honest. `--lying-disks` breaks the last of those on purpose.
+- They say what never goes wrong, and not that anything finishes.
+- They end at the machines. The simulator's loop, which carries packets between them and gathers their invoices, is only tested.
+- The rule about owners leaves out a shard that has no accounts.
+- They're about the steps that don't panic. Beyond making a change, it's proved that receiving a well-formed message and finishing queued effects panic only if a counter overflows, and that nodes send only well-formed messages. A tick's arithmetic, in totals and rebalancing, isn't proved to fit.
+
+## What's checked at run time
+
+- A node panics on a message that isn't well formed, or a move to a node or of a shard that doesn't exist. A machine panics if time goes backward.
+- The audit checks the billing and ownership rules again on every run, and that the cluster caught up.
 
 ## What's only tested
 
-- That a node really saves before it replies, and restarts from just its disk.
-- That the cluster catches up once failures clear: every record is acknowledged, every move finishes and every cycle is closed, none before its end.
-- Routing, retries, when to rebalance, the simulator and the printed output.
+- That the cluster catches up once failures clear: every record is acknowledged, every move finishes and every cycle is closed.
+- When senders retry and which route they follow, and when nodes rebalance.
+- That the simulator makes the faults that each scenario and option promises, and that straddles land inside a move.
+- That a seed repeats its run. The compiler does check that a run reads no clock, file or real randomness.
+- The audit itself, `sweep` and the printed output.
 
-The audit checks the billing and ownership rules again on every run, crashes included. The tests stage each violation that it can report, put a crash at each stage of a move that straddles a close, and try generated clusters with every fault at once.
+The tests stage each violation that the audit can report, put a crash at each stage of a move that straddles a close, and try generated clusters with every fault at once.
