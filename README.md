@@ -70,7 +70,7 @@ src/safety.stet runs a cluster of any size on the simulator's real nodes, save q
 
 These hold of each part, wherever the program uses it:
 
-- A node sends nothing until its disk backs that up. Its memory is always its disk plus the queued saves, so the two agree once the queue is empty.
+- No acknowledgment, offer or confirmation leaves a node's queue until its disk backs that up. A running node's memory is always its disk plus the queued saves, so the two agree once the queue is empty.
 - A node answers every record and confirms every offer. An owner's answer is an acknowledgment, and any other node's is a redirect. On each tick, an owner invoices every cycle that has ended, and a giver repeats its offer.
 - Making a change never panics, in memory or on the disk, unless a 64-bit epoch or cycle number overflows. Each account is in exactly one shard, and a record only reaches the ledger that has its account.
 - A sender gives each record a new id and the cycle that's under way. It resends records unchanged, and gives one up only for its own acknowledgment.
