@@ -218,6 +218,13 @@ test "random crashes keep a node down for as long as the longest downtime" {
   )
 }
 
+test "frequent crashes keep restarting the nodes, and don't just hold them down" {
+  outcome = run(Scenario { ..small(1), crash_every: 10ms, max_downtime: 500ms })
+
+  // In 7s of faults, each of the three nodes has time to be down 14 times, even at the longest.
+  expect outcome.counts.crashes >= 3 * 14
+}
+
 test "each copy that the network makes of a message arrives, however late" {
   weather = Weather { repeat: 100, delay: 100, max_delay: 1h }
   var simulation = Simulation(Scenario { ..small(1), weather })
