@@ -341,3 +341,64 @@ test "if messages don't wait for saves, records are lost and shards get two owne
   expect found.any(violation => violation is :out_of_turn(_, _))
   expect found.any(violation => violation is :no_owner(_)) and found.has(:never_settled)
 }
+
+data Outage { node: NodeId, from: Duration, until: Duration }
+
+fn outages_in(outcome: Outcome) -> List<Outage> {
+  var outages = List<Outage>(), crashed_at = Map<NodeId, Duration>()
+  for entry in outcome.history {
+    if entry.event is :crashed(node, _) { crashed_at[node] = entry.time }
+    if entry.event is :restarted(node) {
+      from = crashed_at.swap_remove(node) else panic("a running node restarted")
+      outages.push(Outage { node, from, until: entry.time })
+    }
+  }
+
+  expect crashed_at.is_empty()
+  outages
+}
+
+fn planned_crashes(crashes: [(u8, Tenths, Tenths)]) -> List<PlannedCrash> {
+  crashes.map(((node, time, downtime)) => PlannedCrash {
+    node: NodeId(Int(node) % 3),
+    time: 100ms * time,
+    downtime: 100ms * downtime,
+  })
+}
+
+test "a node is down for as long as was planned, and otherwise at most the longest downtime" (
+  seed: Int,
+  crash_every: Tenths,
+  max_downtime: Tenths,
+  crashes: List<(u8, Tenths, Tenths)>,
+) {
+  scenario = Scenario {
+    ..small(seed),
+    crash_every: 50ms + 100ms * crash_every,
+    max_downtime: 100ms * max_downtime,
+    straddles: true,
+    crashes: planned_crashes(crashes),
+  }
+
+  outages = outages_in(run(scenario))
+  for outage in outages {
+    expect outage.until <= outage.from + scenario.max_downtime or scenario.crashes.any(crash => {
+      crash.node == outage.node and crash.time + crash.downtime == outage.until
+    })
+  }
+
+  for crash in scenario.crashes {
+    expect outages.any(outage => {
+      outage.node == crash.node
+        and outage.from <= crash.time
+        and crash.time + crash.downtime <= outage.until
+    })
+  }
+}
+
+test "crashes come as often as asked, while there's a running node to crash" (seed: Int) {
+  // About half of the nodes are down at a time, and 7s of faults is time for about 140 crashes.
+  layout = Layout { ..small(seed).layout, nodes: 30 }
+  outcome = run(Scenario { ..small(seed), layout, crash_every: 50ms, max_downtime: 1.5s })
+  expect 100 < outcome.counts.crashes < 190
+}
