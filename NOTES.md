@@ -25,6 +25,7 @@
 - An invoice is issued when it reaches its node's disk, and stays there when the shard moves.
 - A move can't be called off. If the receiver is down, the shard waits for it.
 - Senders don't crash, all clocks agree, and a crash never tears or damages a save.
+- Random crashes and straddles only hit a running node. A `--crash` of one that's already down keeps it down until both crashes are over.
 - A sender retries after 1s, and doubles the wait up to 8s.
 - Rebalancing needs a gap of over a quarter of the busier node's load, which is also more than chance would explain. A node that has just started or taken part in a move sits out until it has measured a whole 5s window. It may still be given a shard, by a node that had already heard its load.
 - Faults stop 1s after the last cycle with usage, or at the last `--move` or `--crash` if that's later. The run goes on until everything is billed, and any further cycles get invoices too.

@@ -11,13 +11,13 @@ A simulated cluster of billing nodes that hand shards of customer accounts to ea
 cycle  invoices  records  late   units  busiest node
     0        48     2320     0  117340           30%
     1        48     2445    80  122327           36%
-    2        48     2324    35  116013           29%
-    3        48     2474   111  127524           32%
-    4        48       37    37    1939           31%
+    2        48     2334    35  116359           29%
+    3        48     2474   101  127820           35%
+    4        48       27    27    1297           35%
 
-usage     9600 records, 178 redirects from nodes that weren't the owner
-messages  35266 sent, 6982 lost, 5548 repeated, 6696 delayed
-cluster   15 moves, 22 crashes, ended at 300.5s
+usage     9600 records, 150 redirects from nodes that weren't the owner
+messages  35251 sent, 6987 lost, 5555 repeated, 6703 delayed
+cluster   16 moves, 24 crashes, ended at 300.5s
 audit     passed
 ```
 

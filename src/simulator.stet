@@ -50,10 +50,11 @@ type Happening =
   | arrival(Packet)
   | effects_ready(NodeId)
   | move(ShardId, to: NodeId)
-  | crash(NodeId, downtime: Duration)
+  | planned_crash(NodeId, downtime: Duration)
   | restart(NodeId)
   | random_crash
   | straddle(Cycle)
+  | straddle_crash(NodeId, downtime: Duration)
   | clear_up
 
 type Simulation {
@@ -111,7 +112,7 @@ fn Simulation.new(scenario: Scenario) -> Simulation {
   simulation.schedule_straddle(0)
   for move in scenario.moves { simulation.agenda.add(move.time, :move(move.shard, move.to)) }
   for crash in scenario.crashes {
-    simulation.agenda.add(crash.time, :crash(crash.node, crash.downtime))
+    simulation.agenda.add(crash.time, :planned_crash(crash.node, crash.downtime))
   }
 
   simulation.agenda.add(scenario.faults_end(), :clear_up)
@@ -127,10 +128,11 @@ fn Simulation.perform(edit self, take happening: Happening) {
     :arrival(:to_sender(id, message)) => @send_all(@senders[id].receive(message, now))
     :effects_ready(id) => @carry_out(id, @machines[Int(id)].complete(now))
     :move(shard, to) => @move(shard, to)
-    :crash(id, downtime) => @crash(id, downtime)
+    :planned_crash(id, downtime) => @crash(id, downtime)
     :restart(id) => @restart(id)
     :random_crash => @random_crash()
     :straddle(cycle) => @straddle(cycle)
+    :straddle_crash(id, downtime) => if @machines[Int(id)].is_up() { @crash(id, downtime) }
     :clear_up => {
       @network.clear_up()
       @note(:faults_cleared)
@@ -211,7 +213,8 @@ fn Simulation.running_owner(self, shard: ShardId) -> NodeId? {
   NodeId(try @machines.find_where(machine => machine.is_serving(shard)))
 }
 
-// Crashes may overlap, and then the node is down until the last of them is over.
+// A node that's already down stays so until both crashes are over. Only a planned crash may do that
+// to it, since any other would keep it down for more than the longest downtime.
 fn Simulation.crash(edit self, id: NodeId, downtime: Duration) {
   back_at = @now + downtime
   @down_until[Int(id)] = max(@down_until[Int(id)], back_at)
@@ -238,12 +241,14 @@ fn Simulation.schedule_random_crash(edit self) {
 }
 
 fn Simulation.random_crash(edit self) {
-  victim = @random_node()
-  @crash(victim, @random_downtime())
+  running = @machines.filter_map(machine => if machine.is_up() { machine.id } else { none })
+  if not running.is_empty() {
+    victim = running[@crash_dice.below(running.size)]
+    @crash(victim, @random_downtime())
+  }
+
   @schedule_random_crash()
 }
-
-fn Simulation.random_node(edit self) -> NodeId { NodeId(@crash_dice.below(@machines.size)) }
 
 fn Simulation.random_downtime(edit self) -> Duration {
   @crash_dice.time_between(0s, @scenario.max_downtime)
@@ -277,7 +282,7 @@ fn Simulation.straddle(edit self, cycle: Cycle) {
   choices: List<List<NodeId>> = [[giver], [receiver], [giver, receiver]]
   for victim in choices[@crash_dice.below(choices.size)] {
     time = @now + @crash_dice.time_between(0s, move_time)
-    @agenda.add(time, :crash(victim, @random_downtime()))
+    @agenda.add(time, :straddle_crash(victim, @random_downtime()))
   }
 }
 
