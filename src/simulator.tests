@@ -254,6 +254,51 @@ test "a planned move waits for its shard's owner to restart" {
   })
 }
 
+fn receivers_of(shard: ShardId, outcome: Outcome) -> List<NodeId> {
+  outcome.history.filter_map(entry => {
+    if entry.event is :released(_, released, to) and released == shard { to } else { none }
+  })
+}
+
+test "planned moves that wait for a restart keep their order" {
+  scenario = Scenario {
+    ..small(1),
+    crashes: [PlannedCrash { node: NodeId(0), time: 1s, downtime: 5s }],
+    moves: [
+      PlannedMove { shard: ShardId(0), to: NodeId(1), time: 2.4s },
+      PlannedMove { shard: ShardId(0), to: NodeId(2), time: 3s },
+    ],
+  }
+
+  expect receivers_of(ShardId(0), run(scenario)) == [NodeId(1), NodeId(2)]
+}
+
+test "a planned move doesn't miss an owner that's only up for a moment" {
+  crashes = [(1s, 1.1s), (2.4s, 20s)].map(((time, downtime)) => PlannedCrash {
+    node: NodeId(0),
+    time,
+    downtime,
+  })
+
+  moves: List<PlannedMove> = [PlannedMove { shard: ShardId(0), to: NodeId(1), time: 1.5s }]
+  expect run(Scenario { ..small(1), crashes, moves }).history.any(entry => {
+    entry.event == :adopted(NodeId(1), ShardId(0), 1) and entry.time < 2.4s
+  })
+}
+
+test "a backlog of planned moves doesn't fail the audit" {
+  moves = List.filled_by(2000, at => PlannedMove {
+    shard: ShardId(0),
+    to: NodeId((at + 1) % 3),
+    time: 1s,
+  })
+
+  scenario = Scenario { ..small(1), moves }
+  outcome = run(scenario)
+  expect_sound(scenario, outcome)
+  expect outcome.counts.moves == 2000
+}
+
 test "faults go on until a planned move or crash that comes after the usage" {
   scenario = each(
     Scenario { ..small(1), moves: [PlannedMove { shard: ShardId(0), to: NodeId(1), time: 20s }] },
