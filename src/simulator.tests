@@ -447,3 +447,65 @@ test "crashes come as often as asked, while there's a running node to crash" (se
   outcome = run(Scenario { ..small(seed), layout, crash_every: 50ms, max_downtime: 1.5s })
   expect 100 < outcome.counts.crashes < 190
 }
+
+// Returns the first moment from `time` on when a node is running.
+fn next_up(node: NodeId, time: Duration, outages: [Outage]) -> Duration {
+  outage = outages.first_where(each => each.node == node and each.from <= time <= each.until)
+  outage?.until else time
+}
+
+// There's too little usage for the nodes to make moves of their own.
+test "each shard's planned moves happen in order, as soon as a running node owns it" (
+  seed: Int,
+  moves: List<(u8, u8, Tenths)>,
+  crashes: List<(u8, Tenths, Tenths)>,
+  is_stormy: Bool,
+) {
+  scenario = Scenario {
+    ..small(seed),
+    cycles: 1,
+    weather: if is_stormy { bad_weather } else { Weather {} },
+    crashes: planned_crashes(crashes),
+    moves: moves.map(((shard, to, time)) => PlannedMove {
+      shard: ShardId(Int(shard) % 2),
+      to: NodeId(Int(to) % 3),
+      time: 30ms * time,
+    }),
+  }
+
+  outcome = run(scenario)
+  expect_sound(scenario, outcome)
+  outages = outages_in(outcome)
+  for shard in [ShardId(0), ShardId(1)] {
+    history = outcome.history.filter(entry => not entry.event.is_about_other(shard))
+    releases = history.filter(entry => entry.event is :released(_, _, _))
+    adoptions = history.filter(entry => entry.event is :adopted(_, _, _))
+    planned = scenario.moves.filter(move => move.shard == shard).sorted_by(move => move.time)
+
+    // A crash that loses a save may lose a move, but the others still keep their order.
+    if history.any(entry => entry.event is :crashed(_, lost) and lost > 0) {
+      var left = planned.map(move => move.to)
+      for to in receivers_of(shard, outcome) {
+        left.remove_range(0, 1 + (left.find(to) else panic("a move was out of order")))
+      }
+
+      continue
+    }
+
+    var owner = scenario.layout.first_owner(shard), owned_since = 0s, done = 0
+    for move in planned {
+      if move.to == owner { continue }
+      expect releases[done].event == :released(owner, shard, move.to)
+
+      // A save takes up to 30ms.
+      due = next_up(owner, max(move.time, owned_since), outages)
+      expect move.time <= releases[done].time <= due + 30ms
+
+      owner = move.to
+      owned_since = adoptions[done].time
+      done += 1
+    }
+
+    expect releases.size == done
+  }
+}
