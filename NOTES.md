@@ -29,6 +29,6 @@
 - A sender retries after 1s, and doubles the wait up to 8s.
 - Rebalancing needs a gap of over a quarter of the busier node's load, which is also more than chance would explain. A node that has just started or taken part in a move sits out until it has measured a whole 5s window. It may still be given a shard, by a node that had already heard its load.
 - Faults stop 1s after the last cycle with usage, or at the last `--move` or `--crash` if that's later. The run goes on until everything is billed, and any further cycles get invoices too.
-- A run fails the audit if it still has work two cycles, a minute and a second per node after the last crash or delay is over.
-- `--move` waits until a running node owns the shard. A crash can still lose the move before it's saved.
+- A run fails the audit if it still has work two cycles, a minute and a second per node after the last crash or delay is over and the last `--move` has begun.
+- `--move` waits until a running node owns the shard, and a shard's moves keep their order. One to the node that already owns it does nothing. A crash can still lose the move before it's saved.
 - A seed gives the same usage whatever the faults.

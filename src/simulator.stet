@@ -7,7 +7,7 @@ import ./dice { Dice }
 import ./history { Entry, Event, event_for }
 import ./layout { ShardId }
 import ./machine { Input, Issued, Machine }
-import ./messages { Packet }
+import ./messages { Packet, ToNode }
 import ./network { Network, Traffic }
 import ./node { Effect }
 import ./scenario { Scenario }
@@ -68,8 +68,8 @@ type Simulation {
   disk_dice: Dice,
   crash_dice: Dice,
   down_until: List<Duration>,  // by node
-  quiet_at: Duration,  // when the last crash is over and the last delayed message has arrived
-  moves_to_ask: Int,  // how many of the planned moves no owner has been asked for yet
+  quiet_at: Duration,  // when the last crash, delay and wait of a planned move are over
+  waiting_moves: List<Deque<NodeId>>,  // by shard, the planned moves that are due, in order
   audit: Audit,
   history: List<Entry> = [],
   counts: Counts = Counts {},
@@ -102,7 +102,7 @@ fn Simulation.new(scenario: Scenario) -> Simulation {
     crash_dice: Dice(seed, :crashes),
     down_until: List.filled(layout.nodes, 0s),
     quiet_at: scenario.faults_end() + scenario.weather.longest_trip(),
-    moves_to_ask: scenario.moves.size,
+    waiting_moves: List.filled(layout.shards, Deque<NodeId>()),
     audit: Audit(layout),
   }
 
@@ -124,7 +124,7 @@ fn Simulation.perform(edit self, take happening: Happening) {
   match take happening {
     :tick => @tick()
     :usage(usage) => @submit(usage)
-    :arrival(:to_node(id, message)) => @on_node(id, :message(message))
+    :arrival(:to_node(id, message)) => @deliver(id, message)
     :arrival(:to_sender(id, message)) => @send_all(@senders[id].receive(message, now))
     :effects_ready(id) => @carry_out(id, @machines[Int(id)].complete(now))
     :move(shard, to) => @move(shard, to)
@@ -158,6 +158,12 @@ fn Simulation.submit(edit self, usage: Usage) {
   @counts.records += 1
   @send(packet)
   @schedule_usage()
+}
+
+fn Simulation.deliver(edit self, id: NodeId, take message: ToNode) {
+  offered: ShardId? = if message is :offer(shard, _) { shard } else { none }
+  @on_node(id, :message(message))
+  if offered is some(shard) { @start_waiting_moves(shard) }
 }
 
 fn Simulation.on_node(edit self, id: NodeId, take input: Input) {
@@ -199,13 +205,17 @@ fn Simulation.send_all(edit self, packets: [Packet]) {
   for packet in packets { @send(packet) }
 }
 
-// Asks the shard's owner to move it. If no running node owns it just now, it asks again later.
 fn Simulation.move(edit self, shard: ShardId, to: NodeId) {
-  if @running_owner(shard) is some(owner) {
+  @waiting_moves[Int(shard)].push_back(to)
+  @start_waiting_moves(shard)
+}
+
+// Planned moves wait until a running node owns their shard, which takes an offer or a restart.
+fn Simulation.start_waiting_moves(edit self, shard: ShardId) {
+  while @waiting_moves[Int(shard)].first() is some(to) and @running_owner(shard) is some(owner) {
+    _ = @waiting_moves[Int(shard)].pop_front()
     @on_node(owner, :move(shard, to))
-    @moves_to_ask -= 1
-  } else {
-    @agenda.add(@now + tick_interval, :move(shard, to))
+    @quiet_at = max(@quiet_at, @now)
   }
 }
 
@@ -232,6 +242,7 @@ fn Simulation.restart(edit self, id: NodeId) {
   if @machines[Int(id)].is_up() or @now < @down_until[Int(id)] { return }
   @machines[Int(id)].restart()
   @note(:restarted(id))
+  for at in 0..@waiting_moves.size { @start_waiting_moves(ShardId(at)) }
 }
 
 fn Simulation.schedule_random_crash(edit self) {
@@ -288,9 +299,11 @@ fn Simulation.straddle(edit self, cycle: Cycle) {
 
 fn Simulation.is_settled(self) -> Bool {
   cycle = @scenario.layout.cycle_at(@now)
-  @moves_to_ask == 0 and @senders.all(sender => sender.is_idle()) and @machines.all(machine => {
-    machine.is_idle() and machine.saved.all(custody => has_no_work(custody, cycle))
-  })
+  @waiting_moves.all(moves => moves.is_empty())
+    and @senders.all(sender => sender.is_idle())
+    and @machines.all(machine => {
+      machine.is_idle() and machine.saved.all(custody => has_no_work(custody, cycle))
+    })
 }
 
 fn has_no_work(custody: Custody, cycle: Cycle) -> Bool {

@@ -454,7 +454,7 @@ fn next_up(node: NodeId, time: Duration, outages: [Outage]) -> Duration {
   outage?.until else time
 }
 
-// There's too little usage for the nodes to make moves of their own.
+// Chance could explain any spread of nine records, so the nodes make no moves of their own.
 test "each shard's planned moves happen in order, as soon as a running node owns it" (
   seed: Int,
   moves: List<(u8, u8, Tenths)>,
@@ -464,6 +464,7 @@ test "each shard's planned moves happen in order, as soon as a running node owns
   scenario = Scenario {
     ..small(seed),
     cycles: 1,
+    demand: Demand { senders: 2, rate: 3, hot_share: 0 },
     weather: if is_stormy { bad_weather } else { Weather {} },
     crashes: planned_crashes(crashes),
     moves: moves.map(((shard, to, time)) => PlannedMove {
