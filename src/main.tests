@@ -177,6 +177,13 @@ test "sweep lists just the seeds that fail when they're run alone" with scenario
   })
 }
 
+test "sweep refuses to go past the last seed that can be run alone" with scenarios {
+  with_tool(() => {
+    expect is_refused("sweep --seed 4294967295 --runs 2 {tiny}", "--runs")
+    expect run_command("sweep --seed 4294967294 --runs 2 {tiny}").exit_code == 0
+  })
+}
+
 test "a failed audit exits with 1, and says what was broken" with scenarios {
   // With this seed, the crash loses the release, whose offer has already gone out.
   faults = "--seed 2 --lying-disks --scenario calm --move 0 1 1s --crash 0 1s 1s {tiny}"
