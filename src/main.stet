@@ -16,7 +16,7 @@ fn execute(chosen: Options) -> u8 {
     :run => run_once(scenario, outcome => report.summary(outcome))
     :invoices(wanted) => run_once(scenario, outcome => listing.text(outcome.invoices, wanted))
     :trace(wanted) => run_once(scenario, outcome => report.trace(outcome, wanted.shard))
-    :sweep(wanted) => sweep(scenario, wanted.runs)
+    :sweep(wanted) => sweep(chosen, wanted.runs)
   }
 }
 
@@ -28,12 +28,13 @@ fn run_once(scenario: Scenario, describe: fn(Outcome) -> Text) -> u8 {
   1
 }
 
-fn sweep(take scenario: Scenario, runs: Int) -> u8 {
+// Each run is made from options that a user could give, so any that fails can be run alone.
+fn sweep(take chosen: Options, runs: Int) -> u8 {
   var failed = 0
-  first_seed = scenario.seed
+  first_seed = Int(chosen.seed)
   for seed in first_seed..first_seed + runs {
-    scenario.seed = seed
-    outcome = simulator.run(scenario)
+    chosen.seed = u32(seed)
+    outcome = simulator.run(chosen.to_scenario())
     if outcome.violations.is_empty() { continue }
     failed += 1
     print("seed {seed}: {report.verdict(outcome)}, such as: {outcome.violations[0]}\n")
