@@ -113,7 +113,7 @@ pub fn Options.to_scenario(self) -> Scenario {
   }
 }
 
-// Says what's wrong, if an option names something that the cluster doesn't have.
+// Says what's wrong, if the options name a seed or a part of the cluster that doesn't exist.
 pub fn Options.mistake(self) -> LogLine? {
   if @command is :invoices(listing) and listing.account is some(account) and account >= @accounts {
     return "--account must be below --accounts"
@@ -121,6 +121,10 @@ pub fn Options.mistake(self) -> LogLine? {
 
   if @command is :trace(tracing) and tracing.shard is some(shard) and shard >= @shards {
     return "--shard must be below --shards"
+  }
+
+  if @command is :sweep(sweeping) and u32.of(Int(@seed) + sweeping.runs - 1) is none {
+    return "--runs goes past the last seed, which is 4294967295"
   }
 
   if @moves.any(move => move.0 >= @shards) { return "--move: SHARD must be below --shards" }
