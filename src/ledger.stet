@@ -24,6 +24,11 @@ pub fn Ledger.new(accounts: Accounts) -> Ledger { Ledger { accounts } }
 pub fn Ledger.accept(edit self, record: Record) {
   require @accounts.has(record.account)
 
+  // It keeps just what it was given. The cluster's proof can't show that, since it leaves out any
+  // record that has the watched one's id and differs from it.
+  claim @unbilled
+    == if (old @accepted).has(record.id) { old @unbilled } else { old @unbilled + [record] }
+
   if @accepted.has(record.id) { return }
   @accepted.add(record.id)
   @unbilled.push(record)
