@@ -19,6 +19,7 @@ pub type Sender {
   next_sequence: Int = 0,
 }
   // A number is never given out again.
+  claim every id, _ in @pending { id.sequence < @next_sequence }
   claim every method { @id == old @id and @next_sequence >= old @next_sequence }
 
 // The record is still being retried, just as it was made.
@@ -49,6 +50,12 @@ pub fn Sender.submit(edit self, account: AccountId, units: u16, now: Duration) -
     and is_pending(@pending, result.0.id, result.0)
   claim result.1 is :to_node(_, :submit(sent)) and sent == result.0
 
+  // It adds that record to those that are being retried, and changes no other.
+  claim every id, each in old @pending { is_pending(@pending, id, each.record) }
+  claim every id, each in @pending {
+    id == result.0.id or is_pending(old @pending, id, each.record)
+  }
+
   // The record belongs to the cycle that's under way.
   claim if now >= 0s {
     @layout.has_ended(result.0.cycle - 1, now) and not @layout.has_ended(result.0.cycle, now)
@@ -67,6 +74,7 @@ pub fn Sender.receive(edit self, message: ToSender, now: Duration) -> List<Packe
     message == :acknowledge(id) or is_pending(@pending, id, each.record)
   }
 
+  claim every id, each in @pending { is_pending(old @pending, id, each.record) }
   claim are_retries(result, old @pending)
 
   var packets = List<Packet>()
@@ -91,6 +99,7 @@ pub fn Sender.receive(edit self, message: ToSender, now: Duration) -> List<Packe
 // Sends again each record that has waited too long.
 pub fn Sender.tick(edit self, now: Duration) -> List<Packet> {
   claim every id, each in old @pending { is_pending(@pending, id, each.record) }
+  claim every id, each in @pending { is_pending(old @pending, id, each.record) }
   claim are_retries(result, old @pending)
 
   var packets = List<Packet>()
