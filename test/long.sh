@@ -8,13 +8,22 @@ seconds() {
   { time "$PROGRAM" "$@" > /dev/null; } 2>&1
 }
 
-# Takes the options, the option that sets the length, and its short and long values.
+# Takes the options of both kinds of run, and then those of the short ones and of the long one.
 compare() {
-  short=$(seconds sweep --runs 16 $1 "$2" "$3")
-  long=$(seconds run $1 "$2" "$4")
+  short=$(seconds sweep --runs 16 $1 $2)
+  long=$(seconds run $1 $3)
   echo "$1: ${short}s in short runs, ${long}s in a long one"
   awk "BEGIN { exit !($long < 3 * $short) }"
 }
 
 # Each restart begins from a whole cycle's unbilled records.
-compare "--scenario crashy --crash-every 1s --max-downtime 0s --cycles 1" --cycle-length 15m 240m
+compare "--scenario crashy --crash-every 1s --max-downtime 0s --cycles 1" \
+  "--cycle-length 15m" "--cycle-length 240m"
+
+# An offer of a whole cycle's records is repeated for as long as its receiver is down.
+compare "--scenario calm --shards 1 --cycles 1" \
+  "--cycle-length 5m --move 0 1 299s --crash 1 298s 5m" \
+  "--cycle-length 80m --move 0 1 4799s --crash 1 4798s 80m"
+
+# Every close has a move and a restart, with few records to bill but ever more ids.
+compare "--scenario straddle --max-downtime 0s --cycle-length 2s" "--cycles 400" "--cycles 6400"
