@@ -46,12 +46,12 @@ You can stage a move and a crash around a close, audit many seeds, or see the au
 
 `--help` lists the options for the cluster's size, the usage and each fault. The exit code is 1 if the audit fails, 2 for a wrong command line, and 3 if output was lost.
 
-A run is all in memory, and a shard never forgets a record's id. Three million records take about 15 seconds and 1 GB.
+A run is all in memory, and a shard never forgets a record's id. Three million records take about 15 seconds and 1 GB, whether they come in four minutes or in a 30-day cycle. A long outage adds to that, since senders keep retrying every record that's waiting.
 
 ## How it works
 
 - **Ownership is a baton** (src/custody.stet). Only the owner can move a shard. It saves that it has let go, under a new epoch number, and offers the shard's ledger until the receiver has saved it. There's no coordinator or lease, so a shard waits while its holder is down.
-- **The ledger moves with the shard** (src/ledger.stet). It has the unbilled records, the ids already accepted and the next cycle to invoice, so a new owner neither repeats nor skips anything.
+- **The ledger moves with the shard** (src/ledger.stet). It has the unbilled records, the ids already accepted and the next cycle to invoice, so a new owner neither repeats nor skips anything. Its copies share their memory (src/pages.stet), which keeps a long run's offers and restarts cheap.
 - **A node saves before it replies** (src/node.stet). A former owner never acknowledges a record. It tells the sender where the shard went, and the sender retries until an owner does (src/sender.stet).
 - **Nodes compare loads every 5s** (src/balancer.stet, src/planner.stet). A busy one gives an idle one the shard that best evens them out.
 

@@ -1,6 +1,7 @@
 // The books of one shard. They move from node to node as a whole, so a new owner knows which
 // records were already accepted and which cycles were already invoiced.
-import ./usage { AccountId, Cycle, Invoice, Record, RecordId, invoice_for, next_number }
+import ./pages { IdSet, RecordList }
+import ./usage { AccountId, Cycle, Invoice, Record, invoice_for, next_number }
 
 // The accounts from `first` up to, but not including, `end`.
 pub data Accounts { first: AccountId, end: AccountId } where 0 <= first <= end
@@ -10,13 +11,13 @@ pub fn Accounts.has(self, account: AccountId) -> Bool { @first <= account < @end
 pub type Ledger {
   pub readonly accounts: Accounts,
   pub readonly open_cycle: Cycle = 0,  // the first cycle that hasn't been invoiced
-  pub readonly unbilled: List<Record> = [],
+  pub readonly unbilled: RecordList = RecordList(),
 
   // Ids stay here after they're billed, since a repeat of a message may come at any time.
-  pub readonly accepted: Set<RecordId> = Set(),
+  pub readonly accepted: IdSet = IdSet(),
 }
   // A record of any other account would be on no invoice, and be dropped at the next close.
-  claim every record in @unbilled { @accounts.has(record.account) }
+  claim every record in @unbilled.items() { @accounts.has(record.account) }
 
 pub fn Ledger.new(accounts: Accounts) -> Ledger { Ledger { accounts } }
 
@@ -26,8 +27,8 @@ pub fn Ledger.accept(edit self, record: Record) {
 
   // It keeps just what it was given. The cluster's proof can't show that, since it leaves out any
   // record that has the watched one's id and differs from it.
-  claim @unbilled
-    == if (old @accepted).has(record.id) { old @unbilled } else { old @unbilled + [record] }
+  spec before = (old @unbilled).items()
+  claim @unbilled.items() == if (old @accepted).has(record.id) { before } else { before + [record] }
 
   if @accepted.has(record.id) { return }
   @accepted.add(record.id)
@@ -45,7 +46,7 @@ pub spec fn Ledger.is_billed_by(self, invoices: [Invoice]) -> Bool {
       and every record: Record {
         invoice.times_listed(record)
           == if record.account == invoice.account and record.cycle <= @open_cycle {
-            @unbilled.count_of(record)
+            @unbilled.items().count_of(record)
           } else {
             0
           }
@@ -56,7 +57,9 @@ pub spec fn Ledger.is_billed_by(self, invoices: [Invoice]) -> Bool {
 pub fn Ledger.invoices(self) -> List<Invoice> {
   claim @is_billed_by(result)
 
-  due = @unbilled.filter(record => record.cycle <= @open_cycle).group_by(record => record.account)
+  due = @unbilled.list()
+    .filter(record => record.cycle <= @open_cycle)
+    .group_by(record => record.account)
   List.filled_by(@accounts.end - @accounts.first, at => {
     account = @accounts.first + at
     invoice_for(account, @open_cycle, due.get(account) else [])
@@ -66,11 +69,11 @@ pub fn Ledger.invoices(self) -> List<Invoice> {
 // Drops the records that `invoices` lists, and opens the next cycle.
 pub fn Ledger.close_cycle(edit self) {
   claim every record: Record {
-    @unbilled.count_of(record)
-      == if record.cycle <= old @open_cycle { 0 } else { (old @unbilled).count_of(record) }
+    @unbilled.items().count_of(record)
+      == if record.cycle <= old @open_cycle { 0 } else { (old @unbilled).items().count_of(record) }
   }
 
   closed = @open_cycle
-  @unbilled.retain(record => record.cycle > closed)
+  @unbilled = RecordList.of(@unbilled.list().filter(record => record.cycle > closed))
   @open_cycle = next_number(@open_cycle)
 }

@@ -176,7 +176,7 @@ pub proof fn billed_exactly_once(cluster: Cluster) {
     if packet is :to_sender(_, :acknowledge(id)) and id == model.watched.id {
       model.due is some(due)
         and times == Int(due < model.books.open_cycle)
-        and times + model.books.unbilled.count_of(model.watched) == 1
+        and times + model.books.unbilled.items().count_of(model.watched) == 1
     }
   }
 

@@ -63,7 +63,8 @@ pub type ShardModel {
   claim if @due is some(due) {
     0 <= due and @watched.cycle <= due <= max(@watched.cycle, @books.open_cycle)
   }
-  claim @books.unbilled.count_of(@watched) == Int(@due is some(due) and due >= @books.open_cycle)
+  claim @books.unbilled.items().count_of(@watched)
+    == Int(@due is some(due) and due >= @books.open_cycle)
 
 // There's one invoice for each account, and they're all for this cycle.
 spec fn is_full_set(invoices: [Invoice], accounts: Accounts, cycle: Cycle) -> Bool {

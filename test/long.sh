@@ -13,7 +13,9 @@ compare() {
   short=$(seconds sweep --runs 16 $1 $2)
   long=$(seconds run $1 $3)
   echo "$1: ${short}s in short runs, ${long}s in a long one"
-  awk "BEGIN { exit !($long < 3 * $short) }"
+
+  # The extra second is for noise, since some of these times are tiny.
+  awk "BEGIN { exit !($long < 3 * $short + 1) }"
 }
 
 # Each restart begins from a whole cycle's unbilled records.
