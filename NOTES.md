@@ -5,6 +5,9 @@
 - **Does an account with no usage get an invoice?** We read "exactly one invoice per cycle" as yes, with a total of 0.
 - **Is there a price?** The spec only totals usage, so an invoice is in units and not money.
 - **Can a node be lost for good?** The spec's nodes restart with what they saved, so we assume not. Shards aren't replicated, and one waits while its owner is down.
+- **May a former owner that's down hold records up?** We assume so. A sender only learns of a move from the node that it last knew, so its records wait for that node and may be late, though the new owner is running. Senders could instead ask other nodes.
+- **Should a straddle only move a shard that has accounts?** It picks any. With fewer accounts than shards, it often moves an empty one, which tests no billing.
+- **How large may a run be?** The spec gives no limit, so nor do we, and counts such as `--nodes 100000` use up the memory.
 
 ## Rules that must always hold
 1. Usage that was acknowledged is billed: it's on an invoice of its own account, wherever it was first sent.
@@ -31,4 +34,5 @@
 - Faults stop 1s after the last cycle with usage, or at the last `--move` or `--crash` if that's later. The run goes on until everything is billed, and any further cycles get invoices too.
 - A run fails the audit if it still has work two cycles, a minute and a second per node after the last crash or delay is over and the last `--move` has begun.
 - `--move` waits until a running node owns the shard, and a shard's moves keep their order. One to the node that already owns it does nothing. A crash can still lose the move before it's saved.
+- A sweep that would go past the last seed, 4294967295, is refused.
 - A seed gives the same usage whatever the faults.

@@ -73,7 +73,7 @@ These hold of each part, wherever the program uses it:
 - No acknowledgment, offer or confirmation leaves a node's queue until its disk backs that up. A running node's memory is always its disk plus the queued saves, so the two agree once the queue is empty.
 - A node answers every record and confirms every offer. An owner's answer is an acknowledgment, and any other node's is a redirect. On each tick, an owner invoices every cycle that has ended, and a giver repeats its offer.
 - Making a change never panics, in memory or on the disk, unless a 64-bit epoch or cycle number overflows. Each account is in exactly one shard, and a record only reaches the ledger that has its account.
-- A sender gives each record a new id and the cycle that's under way. It resends records unchanged, and gives one up only for its own acknowledgment.
+- A sender gives each record a new id and the cycle that's under way. It resends just the records that it made, unchanged, and gives one up only for its own acknowledgment.
 - The shard chosen to even out two nodes leaves both with less measured load than the busier one had.
 
 The proof is in layers. src/conduct.stet says what a node may save and send, and src/node.stet and src/machine.stet are proved to keep to that. src/shard_model.stet proves the protocol for one shard, and src/witness.stet matches each real effect to one of its steps.
@@ -94,8 +94,9 @@ The proof is in layers. src/conduct.stet says what a node may save and send, and
 ## What's only tested
 
 - That the cluster catches up once failures clear: every record is acknowledged, every move finishes and every cycle is closed.
-- When senders retry and which route they follow, and when nodes rebalance.
-- That the simulator makes the faults that each scenario and option promises, and that straddles land inside a move.
+- When senders retry and which route they follow, and when and between which nodes shards are rebalanced.
+- That the simulator makes the faults that each scenario and option promises, that straddles land inside a move, and that planned moves keep their order.
+- That a run's time grows in step with its length.
 - That a seed repeats its run. The compiler does check that a run reads no clock, file or real randomness.
 - The audit itself, `sweep` and the printed output.
 
