@@ -152,6 +152,22 @@ test "trace follows a shard through a move and two crashes at the close" with sc
   })
 }
 
+// Each of these cycles would only be invoiced to bill records that had waited for a former owner.
+test "records don't wait for a former owner that's down" with scenarios {
+  arguments = each(
+    "--cycle 10 --scenario calm --cycles 2 --hot 0 --nodes 2 --shards 1 --move 0 1 1s "
+      + "--crash 0 1.1s 10m",
+    "--cycle 2 --scenario calm --cycles 1 --cycle-length 20s --nodes 40 --shards 1 --senders 20 "
+      + "--rate 2 --move 0 7 1s --move 0 23 2s --crash 0 3s 38s --crash 7 3s 38s",
+    "--cycle 10 --scenario lossy --cycles 2 --nodes 3 --shards 1 --senders 200 --rate 1 "
+      + "--move 0 2 1s --crash 0 30s 10m",
+  )
+
+  with_tool(() => {
+    expect run_command("invoices --json {arguments}") == CommandResult { stdout: "" }
+  })
+}
+
 test "sweep counts the seeds that pass" with scenarios {
   with_tool(() => {
     expect run_command("sweep --runs 3 {tiny}")
