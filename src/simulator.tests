@@ -510,3 +510,78 @@ test "each shard's planned moves happen in order, as soon as a running node owns
     expect releases.size == done
   }
 }
+
+// A time during which a shard had the same running owner.
+data Tenure { from: Duration, until: Duration }
+
+fn tenures_of(shard: ShardId, layout: Layout, outcome: Outcome) -> List<Tenure> {
+  var tenures = List<Tenure>(), down = Set<NodeId>()
+  var owner: NodeId? = layout.first_owner(shard), since: Duration? = 0s
+  for entry in outcome.history {
+    if entry.event.is_about_other(shard) { continue }
+    match entry.event {
+      :released(_, _, _) => owner = none
+      :adopted(node, _, _) => owner = node
+      :crashed(node, _) => down.add(node)
+      :restarted(node) => _ = down.swap_remove(node)
+      else => {}
+    }
+
+    if owner is some(node) and not down.has(node) {
+      since = since else entry.time
+    } else if since.take() is some(from) {
+      tenures.push(Tenure { from, until: entry.time })
+    }
+  }
+
+  if since is some(from) { tenures.push(Tenure { from, until: outcome.ended_at }) }
+  tenures
+}
+
+// Cycles of a second make each invoice say in which second its records were made and accepted.
+test "after 15s of clear weather, a running owner has every record that was made before them" (
+  seed: Int,
+  nodes: Few,
+  shards: Few,
+  senders: Few,
+  moves: List<(u8, u8, Tenths)>,
+  crashes: List<(u8, Tenths, Tenths)>,
+  loss: Percent?,
+) {
+  layout = Layout { nodes: nodes * 2, shards, accounts: 5, cycle_length: 1s }
+  scenario = Scenario {
+    seed,
+    layout,
+    cycles: 20,
+    demand: Demand { senders: senders * senders, rate: 2, hot_share: 0 },
+    weather: if loss is some(percent) {
+      Weather { ..bad_weather, loss: percent }
+    } else {
+      Weather {}
+    },
+    moves: moves.map(((shard, to, time)) => PlannedMove {
+      shard: ShardId(Int(shard) % shards),
+      to: NodeId(Int(to) % layout.nodes),
+      time: 100ms * time,
+    }),
+    crashes: crashes.map(((node, time, downtime)) => PlannedCrash {
+      node: NodeId(Int(node) % layout.nodes),
+      time: 300ms * time,
+      downtime: 1s * downtime,
+    }),
+  }
+
+  outcome = run(scenario)
+  expect_sound(scenario, outcome)
+  clear_from = if loss is none { 0s } else { scenario.faults_end() + bad_weather.longest_trip() }
+  tenures = List.filled_by(shards, at => tenures_of(ShardId(at), layout, outcome))
+  for issued in outcome.invoices {
+    for line in issued.invoice.lines {
+      made_by = 1s * (line.record.cycle + 1)
+      for tenure in tenures[Int(layout.shard_of(line.record.account))] {
+        due = max(made_by, max(tenure.from, clear_from)).round_up(1s) + 15s
+        if due <= tenure.until { expect 1s * issued.invoice.cycle < due }
+      }
+    }
+  }
+}
