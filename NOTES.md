@@ -5,7 +5,6 @@
 - **Does an account with no usage get an invoice?** We read "exactly one invoice per cycle" as yes, with a total of 0.
 - **Is there a price?** The spec only totals usage, so an invoice is in units and not money.
 - **Can a node be lost for good?** The spec's nodes restart with what they saved, so we assume not. Shards aren't replicated, and one waits while its owner is down.
-- **May a former owner that's down hold records up?** We assume so. A sender only learns of a move from the node that it last knew, so its records wait for that node and may be late, though the new owner is running. Senders could instead ask other nodes.
 - **Should a straddle only move a shard that has accounts?** It picks any. With fewer accounts than shards, it often moves an empty one, which tests no billing.
 - **How large may a run be?** The spec gives no limit, so nor do we, and counts such as `--nodes 100000` use up the memory.
 
@@ -18,6 +17,8 @@
 6. A shard never has two owners, and is never lost in a move.
 7. No cycle is invoiced before it ends.
 8. The same seed and options give the same run.
+9. A node that's down doesn't hold up the records of a shard whose owner is running. Once a shard has had the same running owner for 15s, with no message lost or held up, that owner has accepted every record for it that was made before those 15s.
+10. Wherever a sender looks, only the owner acknowledges a record.
 
 ## Other rules
 - Nodes, shards, accounts, senders and cycles are numbered from 0. Record `2-17` is sender 2's record number 17.
@@ -30,6 +31,8 @@
 - Senders don't crash, all clocks agree, and a crash never tears or damages a save.
 - Random crashes and straddles only hit a running node. A `--crash` of one that's already down keeps it down until both crashes are over.
 - A sender retries after 1s, and doubles the wait up to 8s.
+- A sender keeps searching for as long as a record waits, even if that's because the owner is down or a move can't finish. Searches and their answers are lost, repeated, delayed and counted like other messages, but an answer isn't counted as a redirect.
+- Searching may add at most half to the messages of the three runs in test/traffic.sh.
 - Rebalancing needs a gap of over a quarter of the busier node's load, which is also more than chance would explain. A node that has just started or taken part in a move sits out until it has measured a whole 5s window. It may still be given a shard, by a node that had already heard its load.
 - Faults stop 1s after the last cycle with usage, or at the last `--move` or `--crash` if that's later. The run goes on until everything is billed, and any further cycles get invoices too.
 - A run fails the audit if it still has work two cycles, a minute and a second per node after the last crash or delay is over and the last `--move` has begun.

@@ -9,15 +9,15 @@ A simulated cluster of billing nodes that hand shards of customer accounts to ea
 
 ```text
 cycle  invoices  records  late   units  busiest node
-    0        48     2320     0  117340           30%
-    1        48     2445    80  122327           36%
-    2        48     2334    35  116359           29%
-    3        48     2474   101  127820           35%
-    4        48       27    27    1297           35%
+    0        48     2325     0  117893           29%
+    1        48     2433    75  121140           40%
+    2        48     2344    42  117351           30%
+    3        48     2463    98  126978           42%
+    4        48       35    35    1781           44%
 
-usage     9600 records, 150 redirects from nodes that weren't the owner
-messages  35251 sent, 6987 lost, 5555 repeated, 6703 delayed
-cluster   16 moves, 24 crashes, ended at 300.5s
+usage     9600 records, 181 redirects from nodes that weren't the owner
+messages  35851 sent, 7091 lost, 5664 repeated, 6814 delayed
+cluster   23 moves, 23 crashes, ended at 300.5s
 audit     passed
 ```
 
@@ -53,13 +53,14 @@ A run is all in memory, and a shard never forgets a record's id. Three million r
 - **Ownership is a baton** (src/custody.stet). Only the owner can move a shard. It saves that it has let go, under a new epoch number, and offers the shard's ledger until the receiver has saved it. There's no coordinator or lease, so a shard waits while its holder is down.
 - **The ledger moves with the shard** (src/ledger.stet). It has the unbilled records, the ids already accepted and the next cycle to invoice, so a new owner neither repeats nor skips anything. Its copies share their memory (src/pages.stet), which keeps a long run's offers and restarts cheap.
 - **A node saves before it replies** (src/node.stet). A former owner never acknowledges a record. It tells the sender where the shard went, and the sender retries until an owner does (src/sender.stet).
+- **A sender can find the owner by itself** (src/sender.stet). Once a record has waited 5s, the sender asks every node who owns the shards that it has records for, and asks again every 5s. Only an owner answers, so a former owner that's down holds nothing up.
 - **Nodes compare loads every 5s** (src/balancer.stet, src/planner.stet). A busy one gives an idle one the shard that best evens them out.
 
 src/simulator.stet drives those rules, and src/audit.stet judges the result.
 
 ## What's proved
 
-src/safety.stet runs a cluster of any size on the simulator's real nodes, save queues and disks. Messages may be lost, delayed, repeated and reordered in any way, and a record may be sent to any node. Any node may crash at any point, keep any number of its queued saves, in order, and restart. So it covers every way for a move and a crash to straddle a close. Going by what's on the disks and what was sent:
+src/safety.stet runs a cluster of any size on the simulator's real nodes, save queues and disks. Messages may be lost, delayed, repeated and reordered in any way, and a record or a search for an owner may be sent to any node. Any node may crash at any point, keep any number of its queued saves, in order, and restart. So it covers every way for a move and a crash to straddle a close. Going by what's on the disks and what was sent:
 
 - A shard never has two owners. Its up-to-date ledger is always on a disk: the owner's, or that of a giver whose receiver has yet to adopt it.
 - An account never has two invoices for a cycle, and has one for each cycle that its shard's owner has closed.
@@ -74,6 +75,7 @@ These hold of each part, wherever the program uses it:
 - A node answers every record and confirms every offer. An owner's answer is an acknowledgment, and any other node's is a redirect. On each tick, an owner invoices every cycle that has ended, and a giver repeats its offer.
 - Making a change never panics, in memory or on the disk, unless a 64-bit epoch or cycle number overflows. Each account is in exactly one shard, and a record only reaches the ledger that has its account.
 - A sender gives each record a new id and the cycle that's under way. It resends just the records that it made, unchanged, and gives one up only for its own acknowledgment.
+- A sender's tick asks every node about each record that has waited 5s, unless it searched in the last 5s. An owner answers if the sender's route is older than its own, and a newer route sends all of that shard's waiting records to the node that it names.
 - The shard chosen to even out two nodes leaves both with less measured load than the busier one had.
 
 The proof is in layers. src/conduct.stet says what a node may save and send, and src/node.stet and src/machine.stet are proved to keep to that. src/shard_model.stet proves the protocol for one shard, and src/witness.stet matches each real effect to one of its steps.
@@ -94,7 +96,8 @@ The proof is in layers. src/conduct.stet says what a node may save and send, and
 ## What's only tested
 
 - That the cluster catches up once failures clear: every record is acknowledged, every move finishes and every cycle is closed.
-- When senders retry and which route they follow, and when and between which nodes shards are rebalanced.
+- That a shard's owner, once it has run for 15s with no message lost or held up, has every record that was made before then, whichever other nodes are down. The steps of a search are proved, but not how long they take together, or how many messages they add.
+- When senders retry and which route a retry follows, and when and between which nodes shards are rebalanced.
 - That the simulator makes the faults that each scenario and option promises, that straddles land inside a move, and that planned moves keep their order.
 - That a run's time grows in step with its length.
 - That a seed repeats its run. The compiler does check that a run reads no clock, file or real randomness.

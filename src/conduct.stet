@@ -73,6 +73,8 @@ pub spec fn may_send(shards: [Custody], packet: Packet, past: Past) -> Bool {
     }
     :to_sender(_, :redirect(shard, route)) =>
       shards.get(Int(shard)) is some(custody) and route == custody.route
+    :to_sender(_, :found(shard, route)) =>
+      shards.get(Int(shard)) is some(custody) and custody.is_owner() and route == custody.route
     :to_node(to, :offer(shard, offer)) => to == offer.route.owner
       and shards.get(Int(shard)) is some(custody)
       and custody.may_send(:offer(offer))
@@ -83,7 +85,7 @@ pub spec fn may_send(shards: [Custody], packet: Packet, past: Past) -> Bool {
         and custody.may_send(:confirm(to, epoch))
     }
     :to_node(_, :load(_)) => true
-    :to_node(_, :submit(_)) => false
+    :to_node(_, :submit(_) | :search(_)) => false
   }
 }
 
@@ -130,10 +132,11 @@ pub proof fn replay_saves(shards: [Custody], effects: [Effect], past: Past) {
   if effects.size > 0 { replay_saves(shards, effects[..effects.size - 1], past) }
 }
 
-pub proof fn replay_loads(shards: [Custody], effects: [Effect], past: Past) {
-  require every effect in effects { effect is :send(:to_node(_, :load(_))) }
+// Sends that are each allowed leave the disk as it is.
+pub proof fn replay_sends(shards: [Custody], effects: [Effect], past: Past) {
+  require every effect in effects { effect is :send(packet) and may_send(shards, packet, past) }
 
   claim leads(shards, effects, past, shards)
 
-  if effects.last() is some(last) { replay_loads(shards, effects[..effects.size - 1], past) }
+  if effects.last() is some(last) { replay_sends(shards, effects[..effects.size - 1], past) }
 }

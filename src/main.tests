@@ -45,7 +45,25 @@ test "run prints a summary" with scenarios {
   })
 }
 
-// This is the usage of the summary above, but losses make two of its records late.
+test "a lone node with no faults is sent each record once, and nothing else" with scenarios {
+  with_tool(() => {
+    expect run_command("run --scenario calm --nodes 1 --cycles 2") == CommandResult {
+      stdout: """
+        cycle  invoices  records  late   units  busiest node
+            0        48     2399     0  122375          100%
+            1        48     2401     1  121317          100%
+
+        usage     4800 records, 0 redirects from nodes that weren't the owner
+        messages  9600 sent, 0 lost, 0 repeated, 0 delayed
+        cluster   0 moves, 0 crashes, ended at 121.5s
+        audit     passed
+
+        """,
+    }
+  })
+}
+
+// This is the usage of the first summary above, but losses make two of its records late.
 test "invoices lists them as a table, line by line, or as JSON" with scenarios {
   command = "invoices --scenario calm --loss 30 {tiny}"
   with_tool(() => {

@@ -4,9 +4,20 @@ import ./layout { Layout, ShardId }
 import ./planner { Load }
 import ./usage { Record, RecordId, SenderId }
 
-pub type ToNode = submit(Record) | offer(ShardId, Offer) | confirm(ShardId, epoch: Int) | load(Load)
+// Asks who owns some shards. Each comes with the epoch of the route that the sender has for it.
+pub data Search { sender: SenderId, epochs: Map<ShardId, Int> }
 
-pub type ToSender = acknowledge(RecordId) | redirect(ShardId, Route)
+pub type ToNode =
+  | submit(Record)
+  | search(Search)
+  | offer(ShardId, Offer)
+  | confirm(ShardId, epoch: Int)
+  | load(Load)
+
+pub type ToSender =
+  | acknowledge(RecordId)
+  | redirect(ShardId, Route)  // from a node that isn't the owner, in answer to a record
+  | found(ShardId, Route)     // from the owner, in answer to a search
 
 pub type Packet = to_node(NodeId, ToNode) | to_sender(SenderId, ToSender)
 
@@ -14,6 +25,7 @@ pub type Packet = to_node(NodeId, ToNode) | to_sender(SenderId, ToSender)
 pub fn ToNode.fits(self, layout: Layout) -> Bool {
   match self {
     :submit(record) => layout.has_account(record.account)
+    :search(search) => search.epochs.all((shard, _) => layout.has_shard(shard))
     :offer(shard, offer) => layout.is_ledger_of(shard, offer.ledger)
     :confirm(shard, _) => layout.has_shard(shard)
     :load(_) => true

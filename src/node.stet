@@ -1,11 +1,11 @@
 // The rules that a billing node follows. They use no clock, disk or network: each call is given
 // what happened, and returns what to do about it.
 import ./balancer { Balancer }
-import ./conduct { Past, is_state_of, leads, replay_joined, replay_loads }
+import ./conduct { Past, is_state_of, leads, replay_joined, replay_sends }
 import ./custody { Change, Custody, Event, NodeId, Reply }
 import ./layout { Layout, ShardId }
 import ./ledger { Ledger }
-import ./messages { Packet, ToNode, ToSender }
+import ./messages { Packet, Search, ToNode, ToSender }
 import ./usage { Invoice, next_number }
 
 // A node's host must carry out its effects in order, and send nothing until all the saves before
@@ -65,6 +65,16 @@ pub fn Node.receive(edit self, take message: ToNode) -> List<Effect> {
         }
   }
 
+  // An owner answers a sender that's looking for it by an older route.
+  claim if old message is :search(search) {
+    every shard, epoch in search.epochs {
+      spec custody = (old @shards)[Int(shard)]
+      if custody.is_owner() and custody.route.epoch > epoch {
+        result.has(:send(:to_sender(search.sender, :found(shard, custody.route))))
+      }
+    }
+  }
+
   // An offer is confirmed, which the first claim allows only once its epoch is on the disk.
   claim if old message is :offer(shard, offer) {
     result.last() == :send(:to_node(offer.giver, :confirm(shard, offer.route.epoch)))
@@ -72,6 +82,7 @@ pub fn Node.receive(edit self, take message: ToNode) -> List<Effect> {
 
   match take message {
     :submit(record) => @handle(@layout.shard_of(record.account), :submitted(record))
+    :search(search) => @answer(search)
     :offer(shard, offer) => @handle(shard, :offered(offer))
     :confirm(shard, epoch) => @handle(shard, :confirmed(epoch))
     :load(load) => {
@@ -79,6 +90,25 @@ pub fn Node.receive(edit self, take message: ToNode) -> List<Effect> {
       []
     }
   }
+}
+
+// Every node is asked, so only an owner answers, and only if the sender's route is out of date.
+fn Node.answer(self, search: Search) -> List<Effect> {
+  claim every past: Past { leads(@shards, result, past, @shards) }
+
+  var effects = List<Effect>()
+  for shard, epoch in search.epochs {
+    route = @shards[Int(shard)].route
+    if @owns(shard) and route.epoch > epoch {
+      effects.push(:send(:to_sender(search.sender, :found(shard, route))))
+    }
+  }
+
+  prove every past: Past { leads(@shards, effects, past, @shards) } by {
+    replay_sends(@shards, effects, past)
+  }
+
+  effects
 }
 
 // Starts to hand over a shard. It does nothing unless this node is the owner.
@@ -169,7 +199,7 @@ fn Node.rebalance(edit self, now: Duration) -> List<Effect> {
       others = List.filled_by(@layout.nodes, id => NodeId(id)).filter(id => id != @id)
       sends = others.map(id => Effect.send(:to_node(id, :load(load))))
       prove every past: Past { leads(@shards, sends, past, @shards) } by {
-        replay_loads(@shards, sends, past)
+        replay_sends(@shards, sends, past)
       }
 
       sends

@@ -1,3 +1,4 @@
+import ./custody { Route }
 import ./planner { Load }
 import ./samples { record }
 
@@ -43,6 +44,17 @@ test "a move is saved before it's offered, and offered again after a restart" {
   expect to == NodeId(0) and receiver.owns(ShardId(0))
   expect restarted.receive(confirm) == [:save(ShardId(0), :drop_ledger)]
   expect restarted.tick(2s).is_empty()
+}
+
+test "only a shard's owner answers a search, and only with a newer route" {
+  var giver = fresh(0), receiver = fresh(1)
+  [_, :send(:to_node(_, offer))] = giver.move_shard(ShardId(0), NodeId(1)) else panic("no move")
+  search = Search { sender: 7, epochs: Map.of_pairs([(ShardId(0), 0), (ShardId(1), 0)]) }
+  expect giver.receive(:search(search)).is_empty() and receiver.receive(:search(search)).is_empty()
+
+  _ = receiver.receive(offer)
+  expect receiver.receive(:search(search))
+    == [:send(:to_sender(7, :found(ShardId(0), Route { epoch: 1, owner: NodeId(1) })))]
 }
 
 test "a node that doesn't own a shard can't move it" {

@@ -8,11 +8,13 @@ import ./custody { Custody, NodeId }
 import ./dice { Dice }
 import ./layout { Layout, ShardId }
 import ./machine { Machine }
+import ./messages { Search }
 import ./usage { Cycle, Invoice, Record }
 import ./witness { Witness, copies }
 
 pub type Step =
   | submit(to: NodeId, Record)  // to any node, however outdated that route is
+  | search(to: NodeId, Search)  // for any shards, by any routes
   | deliver(Size)               // the packet with this position among all that were sent
   | tick(Size)
   | move(from: Size, ShardId, to: NodeId)
@@ -57,6 +59,7 @@ spec fn Cluster.may_happen(self, step: Step) -> Bool {
   match step {
     :submit(_, record) =>
       layout.has_account(record.account) and (record.id != watched.id or record == watched)
+    :search(_, search) => every shard, _ in search.epochs { layout.has_shard(shard) }
     :deliver(position) => position < @witness.sent.size
     :move(at, shard, to) => at < layout.nodes and layout.has_shard(shard) and layout.has_node(to)
     :tick(at) | :complete(at) | :crash(at) | :restart(at) => at < layout.nodes
@@ -80,6 +83,7 @@ pub fn Cluster.step(edit self, step: Step, edit dice: Dice) {
 
   match step {
     :submit(to, record) => @witness.note_submission(to, record)
+    :search(to, search) => @witness.note_search(to, search)
     :deliver(position) => if @witness.sent[position] is :to_node(to, message)
         and @witness.layout.has_node(to) {
       _ = @machines[Int(to)].run(:message(message), @now, edit dice)

@@ -34,6 +34,15 @@ test "a move and a crash that straddle a close give one invoice, and then a late
     scene.settle(0)
     expect scene.cluster.machines[0].saved[0].ledger is none
 
+    // Only the new owner answers a search.
+    search = Search { sender: 0, epochs: Map.of_pairs([(ShardId(0), 0)]) }
+    for node in [0, 1] {
+      scene.play([:search(NodeId(node), search)])
+      scene.deliver_latest()
+      scene.settle(node)
+      expect (scene.cluster.witness.sent.last() is some(:to_sender(_, :found(_, _)))) == (node == 1)
+    }
+
     // The record goes to the former owner first, and then twice to the new one.
     for node in [0, 1, 1] {
       scene.play([:submit(NodeId(node), record(1))])

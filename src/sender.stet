@@ -1,15 +1,19 @@
 // A source of usage records. It sends each one until it's acknowledged, by routes that may be
-// outdated, since it only learns of a move when a former owner redirects it.
-import ./custody { Route }
+// outdated. It learns of a move when a former owner redirects it, or else by asking every node.
+import ./custody { NodeId, Route }
 import ./layout { Layout, ShardId }
-import ./messages { Packet, ToSender }
+import ./messages { Packet, Search, ToSender }
 import ./usage { AccountId, Cycle, Record, RecordId, SenderId }
 
 // The wait for an acknowledgment doubles with each retry, between these limits.
 const first_wait = 1s
 const longest_wait = 8s
 
-type Pending { record: Record, sent_at: Duration, wait: Duration = first_wait }
+// A record waits this long before it prompts a search, and searches are this far apart. Both this
+// and the longest wait must stay well under the 15s in which a running owner is to get a record.
+const search_wait = 5s
+
+type Pending { record: Record, made_at: Duration, sent_at: Duration, wait: Duration = first_wait }
 
 pub type Sender {
   id: SenderId,
@@ -17,21 +21,31 @@ pub type Sender {
   routes: List<Route>,  // by shard
   pending: Map<RecordId, Pending> = Map(),
   next_sequence: Int = 0,
+  searched_at: Duration = 0s,
 }
   // A number is never given out again.
   claim every id, _ in @pending { id.sequence < @next_sequence }
   claim every method { @id == old @id and @next_sequence >= old @next_sequence }
+
+  // Each record has a route.
+  claim @routes.size == @layout.shards
+  claim every _, each in @pending { @layout.has_account(each.record.account) }
 
 // The record is still being retried, just as it was made.
 spec fn is_pending(pending: Map<RecordId, Pending>, id: RecordId, record: Record) -> Bool {
   pending.get(id) is some(each) and each.record == record
 }
 
-// The packets are only repeats of these records.
-spec fn are_retries(packets: [Packet], pending: Map<RecordId, Pending>) -> Bool {
-  every packet in packets {
-    packet is :to_node(_, :submit(record)) and any _, each in pending { each.record == record }
-  }
+// The packet is a repeat of one of these records.
+spec fn is_retry(packet: Packet, pending: Map<RecordId, Pending>) -> Bool {
+  packet is :to_node(_, :submit(record)) and any _, each in pending { each.record == record }
+}
+
+// The packet asks a node who owns a shard, and gives the epoch of the route that the sender has.
+spec fn Sender.asks(self, packet: Packet, node: Int, shard: ShardId) -> Bool {
+  packet is :to_node(to, :search(search))
+    and (Int(to), search.sender) == (node, @id)
+    and search.epochs.get(shard) == @routes[Int(shard)].epoch
 }
 
 pub fn Sender.new(id: SenderId, layout: Layout) -> Sender {
@@ -64,7 +78,7 @@ pub fn Sender.submit(edit self, account: AccountId, units: u16, now: Duration) -
   id = RecordId { sender: @id, sequence: @next_sequence }
   @next_sequence += 1
   record = Record { id, account, cycle: @layout.cycle_at(now), units }
-  @pending[id] = Pending { record, sent_at: now }
+  @pending[id] = Pending { record, made_at: now, sent_at: now }
   (record, packet_for(record, @layout, @routes))
 }
 
@@ -75,7 +89,16 @@ pub fn Sender.receive(edit self, message: ToSender, now: Duration) -> List<Packe
   }
 
   claim every id, each in @pending { is_pending(old @pending, id, each.record) }
-  claim are_retries(result, old @pending)
+  claim every packet in result { is_retry(packet, old @pending) }
+
+  // A newer route sends all of its shard's records to the node that it names.
+  claim if message is :redirect(shard, route) | :found(shard, route)
+      and route.epoch > (old @routes)[Int(shard)].epoch {
+    every _, each in old @pending {
+      @layout.shard_of(each.record.account) != shard
+        or result.has(:to_node(route.owner, :submit(each.record)))
+    }
+  }
 
   var packets = List<Packet>()
   match message {
@@ -83,11 +106,11 @@ pub fn Sender.receive(edit self, message: ToSender, now: Duration) -> List<Packe
 
     // An older route comes from a delayed message, or from a new owner that the offer hasn't
     // reached yet. Following it would send records around in a circle.
-    :redirect(shard, route) => if route.epoch > @routes[Int(shard)].epoch {
+    :redirect(shard, route) | :found(shard, route) => if route.epoch > @routes[Int(shard)].epoch {
       @routes[Int(shard)] = route
       for _, edit pending in @pending {
         if @layout.shard_of(pending.record.account) != shard { continue }
-        pending = Pending { record: pending.record, sent_at: now }
+        pending = Pending { ..pending, sent_at: now, wait: first_wait }
         packets.push(packet_for(pending.record, @layout, @routes))
       }
     }
@@ -96,11 +119,22 @@ pub fn Sender.receive(edit self, message: ToSender, now: Duration) -> List<Packe
   packets
 }
 
-// Sends again each record that has waited too long.
+// Sends again each record that has waited too long, and looks for the owners if that isn't helping.
 pub fn Sender.tick(edit self, now: Duration) -> List<Packet> {
   claim every id, each in old @pending { is_pending(@pending, id, each.record) }
   claim every id, each in @pending { is_pending(old @pending, id, each.record) }
-  claim are_retries(result, old @pending)
+  claim every packet in result {
+    is_retry(packet, old @pending) or packet is :to_node(_, :search(_))
+  }
+
+  // Every node is asked about a record that has waited 5s, unless the last search was more recent.
+  claim every _, each in old @pending {
+    if now - each.made_at >= 5s and now - old @searched_at >= 5s {
+      every node in 0..@layout.nodes {
+        any packet in result { @asks(packet, node, @layout.shard_of(each.record.account)) }
+      }
+    }
+  }
 
   var packets = List<Packet>()
   for _, edit pending in @pending {
@@ -110,7 +144,39 @@ pub fn Sender.tick(edit self, now: Duration) -> List<Packet> {
     packets.push(packet_for(pending.record, @layout, @routes))
   }
 
+  if @should_search(now) {
+    @searched_at = now
+    packets.append(@search())
+  }
+
   packets
+}
+
+// This goes by when a record was made, so that a long trail of redirects can't put a search off.
+fn Sender.should_search(self, now: Duration) -> Bool {
+  now - @searched_at >= search_wait
+    and @pending.any((_, pending) => now - pending.made_at >= search_wait)
+}
+
+// Any of the other nodes may be down, so each is asked. One message covers all the shards that have
+// records waiting, however many those are.
+fn Sender.search(self) -> List<Packet> {
+  claim result.size == @layout.nodes
+  claim every node, packet in result {
+    packet is :to_node(_, :search(_))
+      and every _, each in @pending { @asks(packet, node, @layout.shard_of(each.record.account)) }
+  }
+
+  var epochs = Map<ShardId, Int>()
+  for _, pending in @pending {
+    shard = @layout.shard_of(pending.record.account)
+    epochs[shard] = @routes[Int(shard)].epoch
+  }
+
+  List.filled_by(
+    @layout.nodes,
+    id => Packet.to_node(NodeId(id), :search(Search { sender: @id, epochs })),
+  )
 }
 
 fn packet_for(record: Record, layout: Layout, routes: [Route]) -> Packet {

@@ -3,7 +3,7 @@
 import ./conduct { Past, after_effect, is_state_of, leads, replay, replay_joined }
 import ./custody { Change, Custody, NodeId }
 import ./layout { Layout, ShardId }
-import ./messages { Packet, ToNode }
+import ./messages { Packet, Search, ToNode }
 import ./node { Effect }
 import ./shard_model { ShardModel }
 import ./usage { Cycle, Invoice, Record }
@@ -31,10 +31,10 @@ pub spec fn is_known(packet: Packet, layout: Layout, shard: ShardId, model: Shar
       :submit(record) => record.id != model.watched.id or record == model.watched
       :offer(about, offer) => to == offer.route.owner and (about != shard or model.has_offer(offer))
       :confirm(about, epoch) => about != shard or model.confirmed_epochs.has(epoch)
-      :load(_) => true
+      :search(_) | :load(_) => true
     }
     :to_sender(_, :acknowledge(id)) => id != model.watched.id or model.is_acknowledged
-    :to_sender(_, :redirect(_, _)) => true
+    :to_sender(_, :redirect(_, _) | :found(_, _)) => true
   }
 }
 
@@ -96,6 +96,12 @@ pub fn Witness.note_submission(edit self, to: NodeId, record: Record) {
   proved require record.id != @model.watched.id or record == @model.watched
 
   @sent.push(:to_node(to, :submit(record)))
+}
+
+pub fn Witness.note_search(edit self, to: NodeId, search: Search) {
+  proved require every shard, _ in search.epochs { @layout.has_shard(shard) }
+
+  @sent.push(:to_node(to, :search(search)))
 }
 
 // Notes the effects that have left a node, whose disk held `before` until then.
