@@ -1,12 +1,7 @@
 # Notes
 
 ## Open questions about the spec
-- **When does a record "arrive"?** We take it to be when the shard's current owner accepts it. Reaching a former owner, or an owner that's down, doesn't count.
-- **Does an account with no usage get an invoice?** We read "exactly one invoice per cycle" as yes, with a total of 0.
-- **Is there a price?** The spec only totals usage, so an invoice is in units and not money.
-- **Can a node be lost for good?** The spec's nodes restart with what they saved, so we assume not. Shards aren't replicated, and one waits while its owner is down.
-- **Should a straddle only move a shard that has accounts?** It picks any. With fewer accounts than shards, it often moves an empty one, which tests no billing.
-- **How large may a run be?** The spec gives no limit, so nor do we, and counts such as `--nodes 100000` use up the memory.
+None.
 
 ## Rules that must always hold
 1. Usage that was acknowledged is billed: it's on an invoice of its own account, wherever it was first sent.
@@ -24,12 +19,17 @@
 - Nodes, shards, accounts, senders and cycles are numbered from 0. Record `2-17` is sender 2's record number 17.
 - Each shard has a run of consecutive accounts, and the shards are first dealt to the nodes in turn.
 - A record belongs to the cycle in which its usage happened. The moment that a cycle ends is part of the next.
+- A record arrives when its shard's owner accepts it. Reaching a former owner, or an owner that's down, doesn't count.
+- An account with no usage gets an invoice of 0.
+- Invoices are in units, and not money.
 - There's no grace period. A node looks every 500ms for cycles that have ended, and invoices all of them at once, so records that waited out a crash are usually late.
 - A record that reaches an owner that's behind with its invoices waits for its own cycle's invoice.
 - An invoice is issued when it reaches its node's disk, and stays there when the shard moves.
 - A move can't be called off. If the receiver is down, the shard waits for it.
+- A node that crashes always comes back. Shards aren't replicated, so one waits while its owner is down.
 - Senders don't crash, all clocks agree, and a crash never tears or damages a save.
 - Random crashes and straddles only hit a running node. A `--crash` of one that's already down keeps it down until both crashes are over.
+- A straddle picks among the shards that have an account and a running owner. If there's none, that close has no straddle. `--move` may move an empty shard.
 - A sender retries after 1s, and doubles the wait up to 8s.
 - A sender keeps searching for as long as a record waits, even if that's because the owner is down or a move can't finish. Searches and their answers are lost, repeated, delayed and counted like other messages, but an answer isn't counted as a redirect.
 - Searching may add at most half to the messages of the three runs in test/traffic.sh.
@@ -37,5 +37,6 @@
 - Faults stop 1s after the last cycle with usage, or at the last `--move` or `--crash` if that's later. The run goes on until everything is billed, and any further cycles get invoices too.
 - A run fails the audit if it still has work two cycles, a minute and a second per node after the last crash or delay is over and the last `--move` has begun.
 - `--move` waits until a running node owns the shard, and a shard's moves keep their order. One to the node that already owns it does nothing. A crash can still lose the move before it's saved.
+- Every command refuses a run that's over a limit before it simulates anything, with exit 2 and a message that names the option and the limit. Too many records are put down to `--rate`, and too many invoices to `--accounts`. `--help` offers no range that goes past a limit.
 - A sweep that would go past the last seed, 4294967295, is refused.
 - A seed gives the same usage whatever the faults.
