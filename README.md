@@ -41,7 +41,7 @@ You can stage a move and a crash around a close, audit many seeds, or see the au
 | `calm` | none |
 | `lossy` | 20% of messages are lost, 20% repeated, and 20% held up for as long as 5s |
 | `crashy` | a node crashes about every 15s, for as long as 10s |
-| `straddle` | a shard moves as each cycle closes, and its giver, its receiver or both crash |
+| `straddle` | a shard that has accounts moves as each cycle closes, and its giver, its receiver or both crash |
 | `storm` (the default) | all of those |
 
 `--help` lists the options for the cluster's size, the usage and each fault. The exit code is 1 if the audit fails, 2 for a wrong command line, and 3 if output was lost.

@@ -8,6 +8,8 @@ pub data Accounts { first: AccountId, end: AccountId } where 0 <= first <= end
 
 pub fn Accounts.has(self, account: AccountId) -> Bool { @first <= account < @end }
 
+pub fn Accounts.is_empty(self) -> Bool { @first == @end }
+
 pub type Ledger {
   pub readonly accounts: Accounts,
   pub readonly open_cycle: Cycle = 0,  // the first cycle that hasn't been invoiced

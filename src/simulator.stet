@@ -276,7 +276,10 @@ fn Simulation.schedule_straddle(edit self, cycle: Cycle) {
 fn Simulation.straddle(edit self, cycle: Cycle) {
   @schedule_straddle(cycle + 1)
   shards = List.filled_by(@scenario.layout.shards, at => ShardId(at))
-  movable = shards.filter_map(shard => (shard, try @running_owner(shard)))
+
+  // Moving a shard that has no accounts would test no billing.
+  occupied = shards.filter(shard => not @scenario.layout.accounts_of(shard).is_empty())
+  movable = occupied.filter_map(shard => (shard, try @running_owner(shard)))
   if movable.is_empty() { return }
 
   // A lone node has nowhere to move a shard, so it only crashes.

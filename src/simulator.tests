@@ -175,6 +175,41 @@ test "every close of a cycle with usage has a straddle, and nothing else crashes
   expect Set.of(closes) == Set.of([3s, 6s, 9s])
 }
 
+// Two accounts are in shards 0 and 8 of 16, which start on nodes 0 and 2.
+const sparse = Layout { nodes: 3, shards: 16, accounts: 2, cycle_length: 3s }
+
+test "a straddle moves any shard that has an account, and no other" {
+  var moved = Set<ShardId>()
+  for seed in 0..20 {
+    scenario = Scenario { ..small(seed), layout: sparse, straddles: true, max_downtime: 1s }
+    outcome = run(scenario)
+    expect_sound(scenario, outcome)
+    expect outcome.counts.crashes >= 2
+    for entry in outcome.history {
+      if entry.event is :released(_, shard, _) { moved.add(shard) }
+    }
+  }
+
+  expect moved == Set.of([ShardId(0), ShardId(8)])
+}
+
+test "there's no straddle while only empty shards have a running owner, but they can be moved" (
+  seed: Int,
+) {
+  scenario = Scenario {
+    ..small(seed),
+    layout: sparse,
+    straddles: true,
+    crashes: [0, 2].map(node => PlannedCrash { node: NodeId(node), time: 1s, downtime: 10s }),
+    moves: [PlannedMove { shard: ShardId(1), to: NodeId(2), time: 0.5s }],
+  }
+
+  outcome = run(scenario)
+  expect_sound(scenario, outcome)
+  expect outcome.counts.crashes == 2 and outcome.counts.moves == 1
+  expect receivers_of(ShardId(1), outcome) == [NodeId(2)]
+}
+
 test "a long delay holds records up for many cycles" {
   scenario = Scenario { ..small(1), weather: Weather { delay: 100, max_delay: 5m } }
   outcome = run(scenario)
