@@ -46,7 +46,17 @@ You can stage a move and a crash around a close, audit many seeds, or see the au
 
 `--help` lists the options for the cluster's size, the usage and each fault. The exit code is 1 if the audit fails, 2 for a wrong command line, and 3 if output was lost.
 
-A run is all in memory, and a shard never forgets a record's id. Three million records take about 15 seconds and 1 GB, whether they come in four minutes or in a 30-day cycle. A long outage adds to that, since senders keep retrying every record that's waiting.
+Every command refuses a run that's over one of these limits:
+
+| What | At most |
+|-|-|
+| `--nodes` | 1,000 |
+| `--shards` and `--senders` | 100,000 each |
+| Any length of time, in any option | 2400h |
+| Records, which is `--rate` times `--cycles` times the cycle's length in seconds | 10,000,000 |
+| Invoices, which is `--accounts` times `--cycles` | 10,000,000 |
+
+Several large values together can still be slow, or use up the memory. A run is all in memory, and a shard never forgets a record's id. Three million records take about 15 seconds and 1 GB, whether they come in four minutes or in a 30-day cycle. A long outage adds to that, since senders keep retrying every record that's waiting.
 
 ## How it works
 
@@ -101,6 +111,6 @@ The proof is in layers. src/conduct.stet says what a node may save and send, and
 - That the simulator makes the faults that each scenario and option promises, that straddles land inside a move, and that planned moves keep their order.
 - That a run's time grows in step with its length.
 - That a seed repeats its run. The compiler does check that a run reads no clock, file or real randomness.
-- The audit itself, `sweep` and the printed output.
+- The audit itself, the limits on a run's size, `sweep` and the printed output.
 
 The tests stage each violation that the audit can report, put a crash at each stage of a move that straddles a close, and try generated clusters with every fault at once.

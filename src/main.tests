@@ -27,6 +27,59 @@ test "a wrong command line exits with 2, and says why" with scenarios {
   })
 }
 
+// Each has the arguments, and the option and the limit that the message must name.
+const too_large: List<(Text, Text, Text)> = [
+  ("--nodes 1001", "--nodes", "1000"),
+  ("--shards 100001", "--shards", "100000"),
+  ("--senders 100001", "--senders", "100000"),
+  ("--cycle-length 2400h1ms --cycles 1 --rate 1", "--cycle-length", "2400h"),
+  ("--max-delay 2400h1ms", "--max-delay", "2400h"),
+  ("--crash-every 2400h1ms", "--crash-every", "2400h"),
+  ("--max-downtime 2400h1ms", "--max-downtime", "2400h"),
+  ("--move 0 1 1s --move 0 1 2400h1ms", "--move", "2400h"),
+  ("--crash 0 2400h1ms 1s", "--crash", "2400h"),
+  ("--crash 0 1s 2400h1s", "--crash", "2400h"),
+  ("--rate 100001 --cycles 2 --cycle-length 50s", "--rate", "10000000"),
+  ("--rate 4000001 --cycles 1 --cycle-length 2.5s", "--rate", "10000000"),
+  ("--rate 10000001", "--rate", "10000000"),
+  ("--rate 10000000 --cycles 10000000 --cycle-length 2400h --accounts 1", "--rate", "10000000"),
+  ("--cycles 10000001", "--rate", "10000000"),
+  ("--accounts 2500001 --cycles 4", "--accounts", "10000000"),
+  ("--accounts 10000001", "--accounts", "10000000"),
+]
+
+test "every command refuses a run that's too large, and names the option and the limit"
+    with scenarios {
+  command = each("run", "invoices", "trace", "sweep")
+  with_tool(() => {
+    for (arguments, option, limit) in too_large {
+      result = run_command("{command} {arguments}")
+      expect result.exit_code == 2 and result.stdout == ""
+      expect result.stderr.contains(option) and result.stderr.contains(" {limit}")
+    }
+  })
+}
+
+test "the help offers no range that goes past a limit" with scenarios {
+  with_tool(() => {
+    help = run_command("invoices --help").stdout + run_command("trace --help").stdout
+    ranges = [
+      ("--nodes", "(1 to 1000)"),
+      ("--shards", "(1 to 100000)"),
+      ("--shard", "(0 to 99999)"),
+      ("--senders", "(1 to 100000)"),
+      ("--accounts", "(1 to 10000000)"),
+      ("--account", "(0 to 9999999)"),
+      ("--cycles", "(1 to 10000000)"),
+      ("--rate", "(1 to 10000000)"),
+    ]
+
+    for (option, range) in ranges {
+      expect help.lines().any(line => line.starts_with("  {option} ") and line.contains(range))
+    }
+  })
+}
+
 test "run prints a summary" with scenarios {
   with_tool(() => {
     expect run_command("run --scenario calm {tiny}") == CommandResult {

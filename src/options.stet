@@ -7,7 +7,29 @@ import ./network { Weather }
 import ./scenario { PlannedCrash, PlannedMove, Scenario }
 import ./workload { Demand }
 
-pub type Interval = Duration where it >= 1ms, "must be at least 1ms"
+// The limits on a run's size. They catch a few zeros too many, which would use up the memory.
+const max_nodes = 1000
+const max_shards = 100_000
+const max_senders = 100_000
+const max_records = 10_000_000
+const max_invoices = 10_000_000
+const max_time = 2400h
+
+pub type NodeCount = Int where 1 <= it <= max_nodes
+pub type ShardCount = Int where 1 <= it <= max_shards
+pub type SenderCount = Int where 1 <= it <= max_senders
+
+// Past these, one option breaks the limit on records or invoices whatever the others are.
+pub type AccountCount = Int where 1 <= it <= max_invoices
+pub type Rate = Int where 1 <= it <= max_records
+
+pub type CycleCount = Int
+  where 1 <= it <= max_records,
+    "must be 1 to 10000000, the most records (see --rate) or invoices (see --accounts) in a run"
+
+pub type Time = Duration where it <= max_time, "must be at most 2400h"
+pub type CycleTime = CycleLength where it <= max_time, "must be at most 2400h"
+pub type Interval = Time where it >= 1ms, "must be at least 1ms"
 
 pub table Preset | loss: Percent | repeat: Percent | delay: Percent | crash_every: Interval?
     | straddles: Bool {
@@ -25,18 +47,20 @@ pub type Command =
   | sweep(Sweeping)    // audit many seeds, and list those that fail
 
 pub type Index = Int where 0 <= it < 1 << 31
+pub type AccountIndex = Int where 0 <= it < max_invoices
+pub type ShardIndex = Int where 0 <= it < max_shards
 
 pub data Listing {
-  account: Index?,  // only this account's
-  cycle: Index?,    // only this cycle's
-  lines: Bool,      // list each invoice's records
-  json: Bool,       // print each invoice and its records as a line of JSON
+  account: AccountIndex?,  // only this account's
+  cycle: Index?,           // only this cycle's
+  lines: Bool,             // list each invoice's records
+  json: Bool,              // print each invoice and its records as a line of JSON
 }
 
 pub Listing is cli.Cli
 
 pub data Tracing {
-  shard: Index?,  // leave out what only concerns other shards
+  shard: ShardIndex?,  // leave out what only concerns other shards
 }
 
 pub Tracing is cli.Cli
@@ -52,22 +76,22 @@ pub data Options {
   command: Command,
   seed: u32 = 1,  // the same seed and options give the same run
   scenario: Preset = :storm,  // which faults happen
-  nodes: Count = 4,  // billing nodes
-  shards: Count = 16,  // groups of accounts that move together
-  accounts: Count = 48,  // customer accounts
-  senders: Count = 3,  // sources of usage records
-  cycles: Count = 4,  // billing cycles that have usage
-  cycle_length: CycleLength = 1m,  // in simulated time
-  rate: Count = 40,  // usage records each second
+  nodes: NodeCount = 4,  // billing nodes
+  shards: ShardCount = 16,  // groups of accounts that move together
+  accounts: AccountCount = 48,  // customer accounts
+  senders: SenderCount = 3,  // sources of usage records
+  cycles: CycleCount = 4,  // billing cycles that have usage (1 to 10000000)
+  cycle_length: CycleTime = 1m,  // in simulated time
+  rate: Rate = 40,  // usage records each second
   hot: Percent = 50,  // percent of the records that go to three hot accounts
   loss: Percent?,  // percent of messages that are lost, in place of the scenario's
   repeat: Percent?,  // percent that arrive twice, in place of the scenario's
   delay: Percent?,  // percent that are held up, in place of the scenario's
-  max_delay: Duration = 5s,  // the longest that a message is held up
+  max_delay: Time = 5s,  // the longest that a message is held up
   crash_every: Interval?,  // the average time between crashes, in place of the scenario's
-  max_downtime: Duration = 10s,  // the longest that a crashed node stays down
-  moves: List<(Index, Index, Duration)>,  // also move a shard to a node at this time
-  crashes: List<(Index, Duration, Duration)>,  // also crash a node at this time, for this long
+  max_downtime: Time = 10s,  // the longest that a crashed node stays down
+  moves: List<(Index, Index, Time)>,  // also move a shard to a node at this time
+  crashes: List<(Index, Time, Time)>,  // also crash a node at this time, for this long
   lying_disks: Bool,  // send messages before saves are done, to see the audit fail
 }
 
@@ -113,8 +137,18 @@ pub fn Options.to_scenario(self) -> Scenario {
   }
 }
 
-// Says what's wrong, if the options name a seed or a part of the cluster that doesn't exist.
+// Says what's wrong, if the run is too large, or the options name a seed or a part of the cluster
+// that doesn't exist.
 pub fn Options.mistake(self) -> LogLine? {
+  // A cycle needn't be a whole number of seconds, so this counts millionths of a record.
+  if i128(@rate) * @cycles * @cycle_length.micros() > max_records * 1_000_000 {
+    return "--rate times --cycles times a cycle's seconds must be at most {max_records} records"
+  }
+
+  if @accounts * @cycles > max_invoices {
+    return "--accounts times --cycles must be at most {max_invoices} invoices"
+  }
+
   if @command is :invoices(listing) and listing.account is some(account) and account >= @accounts {
     return "--account must be below --accounts"
   }

@@ -1,6 +1,8 @@
-fn scenario_for(arguments: Str) -> Scenario {
-  cli.parse<Options>("rebalancer", arguments.words().list()).to_scenario()
+fn options_for(arguments: Str) -> Options {
+  cli.parse<Options>("rebalancer", arguments.words().list())
 }
+
+fn scenario_for(arguments: Str) -> Scenario { options_for(arguments).to_scenario() }
 
 const calm = Scenario {
   seed: 1,
@@ -52,4 +54,22 @@ test "every option reaches the scenario as it was given" {
 
 test "an option of 0 turns a scenario's fault off" {
   expect scenario_for("run --scenario lossy --loss 0 --repeat 0 --delay 0") == calm
+}
+
+test "each limit on a run's size is itself allowed" {
+  arguments = each(
+    "run --nodes 1000 --shards 100000 --senders 100000",
+    "run --cycle-length 2400h --cycles 1 --rate 1",
+    "run --max-delay 2400h --crash-every 2400h --max-downtime 2400h",
+    "run --move 0 1 2400h --crash 0 2400h 2400h",
+    "run --rate 100000 --cycles 2 --cycle-length 50s",
+    "run --rate 4000000 --cycles 1 --cycle-length 2.5s",
+    "run --rate 10000000 --cycles 1 --cycle-length 1s",
+    "run --cycles 10000000 --rate 1 --cycle-length 1s --accounts 1",
+    "run --accounts 2500000 --cycles 4",
+    "invoices --accounts 10000000 --cycles 1 --account 9999999",
+    "trace --shards 100000 --shard 99999",
+  )
+
+  expect options_for(arguments).mistake() is none
 }
