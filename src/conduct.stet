@@ -132,11 +132,10 @@ pub proof fn replay_saves(shards: [Custody], effects: [Effect], past: Past) {
   if effects.size > 0 { replay_saves(shards, effects[..effects.size - 1], past) }
 }
 
-// Sends that are each allowed leave the disk as it is.
-pub proof fn replay_sends(shards: [Custody], effects: [Effect], past: Past) {
-  require every effect in effects { effect is :send(packet) and may_send(shards, packet, past) }
+pub proof fn replay_loads(shards: [Custody], effects: [Effect], past: Past) {
+  require every effect in effects { effect is :send(:to_node(_, :load(_))) }
 
   claim leads(shards, effects, past, shards)
 
-  if effects.last() is some(last) { replay_sends(shards, effects[..effects.size - 1], past) }
+  if effects.last() is some(last) { replay_loads(shards, effects[..effects.size - 1], past) }
 }

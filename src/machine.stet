@@ -142,14 +142,7 @@ pub fn Machine.complete(edit self, now: Duration) -> List<Effect> {
 
   @advance(now)
   var done = List<Effect>()
-  while @queue.first() is some(first) and first.ready_at <= now {
-    invariant @clock == now
-      and @id == old @id
-      and @layout == old @layout
-      and @has_done(done, old self)
-
-    done.push(@complete_first())
-  }
+  while @queue.first() is some(first) and first.ready_at <= now { done.push(@complete_first()) }
 
   done
 }

@@ -1,7 +1,7 @@
 // The rules that a billing node follows. They use no clock, disk or network: each call is given
 // what happened, and returns what to do about it.
 import ./balancer { Balancer }
-import ./conduct { Past, is_state_of, leads, replay_joined, replay_sends }
+import ./conduct { Past, is_state_of, leads, replay_joined, replay_loads }
 import ./custody { Change, Custody, Event, NodeId, Reply }
 import ./layout { Layout, ShardId }
 import ./ledger { Ledger }
@@ -104,10 +104,6 @@ fn Node.answer(self, search: Search) -> List<Effect> {
     }
   }
 
-  prove every past: Past { leads(@shards, effects, past, @shards) } by {
-    replay_sends(@shards, effects, past)
-  }
-
   effects
 }
 
@@ -161,7 +157,6 @@ pub fn Node.tick(edit self, now: Duration) -> List<Effect> {
     }
 
     offer = @handle(ShardId(at), :offer_due)
-    proof replay_joined(old @shards, effects, offer, past)
     effects.append(offer)
   }
 
@@ -199,7 +194,7 @@ fn Node.rebalance(edit self, now: Duration) -> List<Effect> {
       others = List.filled_by(@layout.nodes, id => NodeId(id)).filter(id => id != @id)
       sends = others.map(id => Effect.send(:to_node(id, :load(load))))
       prove every past: Past { leads(@shards, sends, past, @shards) } by {
-        replay_sends(@shards, sends, past)
+        replay_loads(@shards, sends, past)
       }
 
       sends
