@@ -32,8 +32,13 @@ pub type Sender {
   claim every _, each in @pending { @layout.has_account(each.record.account) }
 
 // The record is still being retried, just as it was made.
-spec fn is_pending(pending: Map<RecordId, Pending>, id: RecordId, record: Record) -> Bool {
-  pending.get(id) is some(each) and each.record == record
+spec fn is_pending(
+  pending: Map<RecordId, Pending>,
+  id: RecordId,
+  record: Record,
+  made_at: Duration,
+) -> Bool {
+  pending.get(id) is some(each) and (each.record, each.made_at) == (record, made_at)
 }
 
 // The packet is a repeat of one of these records.
@@ -61,13 +66,14 @@ pub fn Sender.submit(edit self, account: AccountId, units: u16, now: Duration) -
   claim result.0.id == RecordId { sender: @id, sequence: old @next_sequence }
     and @next_sequence > result.0.id.sequence
   claim (result.0.account, result.0.units) == (account, units)
-    and is_pending(@pending, result.0.id, result.0)
+    and is_pending(@pending, result.0.id, result.0, now)
   claim result.1 is :to_node(_, :submit(sent)) and sent == result.0
+  claim @searched_at == old @searched_at
 
   // It adds that record to those that are being retried, and changes no other.
-  claim every id, each in old @pending { is_pending(@pending, id, each.record) }
+  claim every id, each in old @pending { is_pending(@pending, id, each.record, each.made_at) }
   claim every id, each in @pending {
-    id == result.0.id or is_pending(old @pending, id, each.record)
+    id == result.0.id or is_pending(old @pending, id, each.record, each.made_at)
   }
 
   // The record belongs to the cycle that's under way.
@@ -85,11 +91,12 @@ pub fn Sender.submit(edit self, account: AccountId, units: u16, now: Duration) -
 pub fn Sender.receive(edit self, message: ToSender, now: Duration) -> List<Packet> {
   // Only its own acknowledgment makes a sender give a record up.
   claim every id, each in old @pending {
-    message == :acknowledge(id) or is_pending(@pending, id, each.record)
+    message == :acknowledge(id) or is_pending(@pending, id, each.record, each.made_at)
   }
 
-  claim every id, each in @pending { is_pending(old @pending, id, each.record) }
+  claim every id, each in @pending { is_pending(old @pending, id, each.record, each.made_at) }
   claim every packet in result { is_retry(packet, old @pending) }
+  claim @searched_at == old @searched_at
 
   // A newer route sends all of its shard's records to the node that it names.
   claim if message is :redirect(shard, route) | :found(shard, route)
@@ -121,11 +128,15 @@ pub fn Sender.receive(edit self, message: ToSender, now: Duration) -> List<Packe
 
 // Sends again each record that has waited too long, and looks for the owners if that isn't helping.
 pub fn Sender.tick(edit self, now: Duration) -> List<Packet> {
-  claim every id, each in old @pending { is_pending(@pending, id, each.record) }
-  claim every id, each in @pending { is_pending(old @pending, id, each.record) }
+  claim every id, each in old @pending { is_pending(@pending, id, each.record, each.made_at) }
+  claim every id, each in @pending { is_pending(old @pending, id, each.record, each.made_at) }
   claim every packet in result {
     is_retry(packet, old @pending) or packet is :to_node(_, :search(_))
   }
+
+  // Only a search puts off the next one.
+  claim @searched_at == old @searched_at
+    or (@searched_at == now and any packet in result { packet is :to_node(_, :search(_)) })
 
   // Every node is asked about a record that has waited 5s, unless the last search was more recent.
   claim every _, each in old @pending {
