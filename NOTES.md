@@ -37,6 +37,6 @@ None.
 - Faults stop 1s after the last cycle with usage, or at the last `--move` or `--crash` if that's later. The run goes on until everything is billed, and any further cycles get invoices too.
 - A run fails the audit if it still has work two cycles, a minute and a second per node after the last crash or delay is over and the last `--move` has begun.
 - `--move` waits until a running node owns the shard, and a shard's moves keep their order. One to the node that already owns it does nothing. A crash can still lose the move before it's saved.
-- Every command refuses a run that's over a limit before it simulates anything, with exit 2 and a message that names the option and the limit. Too many records are put down to `--rate`, and too many invoices to `--accounts`. `--help` offers no range that goes past a limit.
+- Every command refuses a run that's over a limit before it simulates anything, with exit 2 and a message that names the option and the limit. Too many records are put down to `--rate`, and too many invoices to `--accounts`. A value too large even to read, such as a number that overflows 64 bits or a time of 2400000000h, is refused with just the option's name. `--help` offers no range that goes past a limit.
 - A sweep that would go past the last seed, 4294967295, is refused.
 - A seed gives the same usage whatever the faults.
