@@ -14,6 +14,10 @@ None.
 8. The same seed and options give the same run.
 9. A node that's down doesn't hold up the records of a shard whose owner is running. Once a shard has had the same running owner for 15s, with no message lost or held up, that owner has accepted every record for it that was made before those 15s.
 10. Wherever a sender looks, only the owner acknowledges a record.
+11. No shard ever waits for a node that's stopped for maintenance, whatever messages are lost, repeated or delayed, and whichever nodes crash. A node stops only when it owns no shard and none is on its way to it or from it, which it decides from what it saved and from messages.
+12. A draining node gives no shard to a node that has been down since before the drain began.
+13. With every node running, and no message lost or held up, a drain ends within 5s, and gives no node more than an even share of its shards, rounded up.
+14. One node is in maintenance at a time, in order of TIME and then of the command line.
 
 ## Other rules
 - Nodes, shards, accounts, senders and cycles are numbered from 0. Record `2-17` is sender 2's record number 17.
@@ -30,13 +34,21 @@ None.
 - Senders don't crash, all clocks agree, and a crash never tears or damages a save.
 - Random crashes and straddles only hit a running node. A `--crash` of one that's already down keeps it down until both crashes are over.
 - A straddle picks among the shards that have an account and a running owner. If there's none, that close has no straddle. `--move` may move an empty shard.
+- A straddle's receiver is never in maintenance, and is running if the giver is draining. With no such node, the straddle only crashes the owner.
 - A sender retries after 1s, and doubles the wait up to 8s.
 - A sender keeps searching for as long as a record waits, even if that's because the owner is down or a move can't finish. Searches and their answers are lost, repeated, delayed and counted like other messages, but an answer isn't counted as a redirect.
 - Searching may add at most half to the messages of the three runs in test/traffic.sh.
 - Rebalancing needs a gap of over a quarter of the busier node's load, which is also more than chance would explain. A node that has just started or taken part in a move sits out until it has measured a whole 5s window. It may still be given a shard, by a node that had already heard its load.
-- Faults stop 1s after the last cycle with usage, or at the last `--move` or `--crash` if that's later. The run goes on until everything is billed, and any further cycles get invoices too.
-- A run fails the audit if it still has work two cycles, a minute and a second per node after the last crash or delay is over and the last `--move` has begun.
-- `--move` waits until a running node owns the shard, and a shard's moves keep their order. One to the node that already owns it does nothing. A crash can still lose the move before it's saved.
+- Faults stop 1s after the last cycle with usage, or at the last TIME of a `--move`, `--crash` or `--maintain` if that's later. The run goes on until everything is billed and all maintenance is over, and any further cycles get invoices too.
+- A run fails the audit if it still has work two cycles, a minute and a second per node after the last crash, stop or delay is over and the last `--move` and drain have begun. A drain that's still going then has never ended.
+- `--move` waits until a running node that isn't draining owns the shard, and until its receiver isn't in maintenance. A shard's moves keep their order. One to the node that already owns it does nothing. A crash can still lose the move before it's saved.
+- A node is in maintenance from when it begins to drain until it's back in service. One that's down when its turn comes isn't yet, but later turns wait for it.
+- A `--maintain` comes before a `--move` or a `--crash` with the same TIME. When a node is back in service, the moves that waited for it start before the next drain does.
+- A drain needs an answer from every other node, so it waits for any that's down. It hands its shards over once all have answered, or after 1s to those that have. A draining node takes no part in rebalancing.
+- A stopped node that a `--crash` keeps down is shown as `stopped` until it's back in service, and that crash isn't counted. A draining node that's down is shown as `crashed`.
+- The end of a stop is traced as `is back in service`, and not as a restart.
+- A drain's time runs from its beginning to the stop, crashes included. Its count of shards includes those that reached the node meanwhile.
+- `nodes` runs and audits the whole run, like the other commands, whatever `--at` is.
 - Every command refuses a run that's over a limit before it simulates anything, with exit 2 and a message that names the option and the limit. Too many records are put down to `--rate`, and too many invoices to `--accounts`. A value too large even to read, such as a number that overflows 64 bits or a time of 2400000000h, is refused with just the option's name. `--help` offers no range that goes past a limit.
 - A sweep that would go past the last seed, 4294967295, is refused.
 - A seed gives the same usage whatever the faults.
