@@ -9,6 +9,7 @@ import ./options { Options }
 import ./report
 import ./scenario { Scenario }
 import ./simulator { Outcome }
+import ./snapshot
 
 fn execute(chosen: Options) -> u8 {
   scenario = chosen.to_scenario()
@@ -16,6 +17,8 @@ fn execute(chosen: Options) -> u8 {
     :run => run_once(scenario, outcome => report.summary(outcome))
     :invoices(wanted) => run_once(scenario, outcome => listing.text(outcome.invoices, wanted))
     :trace(wanted) => run_once(scenario, outcome => report.trace(outcome, wanted.shard))
+    :nodes(wanted) =>
+      run_once(scenario, outcome => snapshot.text(scenario.layout, outcome.history, wanted.at))
     :sweep(wanted) => sweep(chosen, wanted.runs)
   }
 }

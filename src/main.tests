@@ -23,6 +23,8 @@ test "a wrong command line exits with 2, and says why" with scenarios {
     expect is_refused("run --move 0 4 1s", "--move: NODE must be below --nodes")
     expect is_refused("run --crash 4 1s 1s", "--crash: NODE must be below --nodes")
     expect is_refused("run --crash-every 0s", "must be at least 1ms")
+    expect is_refused("nodes", "--at")
+    expect is_refused("nodes --at 2400h1ms", "--at") and is_refused("nodes --at 2401h", "2400h")
     expect run_command("--help").stdout.contains("usage")
   })
 }
@@ -50,7 +52,7 @@ const too_large: List<(Text, Text, Text)> = [
 
 test "every command refuses a run that's too large, and names the option and the limit"
     with scenarios {
-  command = each("run", "invoices", "trace", "sweep")
+  command = each("run", "invoices", "trace", "nodes --at 1s", "sweep")
   with_tool(() => {
     for (arguments, option, limit) in too_large {
       result = run_command("{command} {arguments}")
@@ -223,6 +225,22 @@ test "trace follows a shard through a move and two crashes at the close" with sc
   })
 }
 
+// This is the run that's traced above.
+test "nodes shows the disks and the crashes after all that happened by a time" with scenarios {
+  options = "--scenario calm --move 0 1 1.96s --crash 0 2s 2s --crash 1 2s 1s {tiny}"
+  (time, stdout) = each(
+    ("1.96s", "node 0 serving 0\nnode 1 serving 1\n"),
+    ("1.961s", "node 0 serving\nnode 1 serving 1\nmoving 0\n"),
+    ("2s", "node 0 crashed\nnode 1 crashed 0 1\n"),
+    ("3s", "node 0 crashed\nnode 1 serving 0 1\n"),
+    ("2400h", "node 0 serving\nnode 1 serving 0 1\n"),
+  )
+
+  with_tool(() => {
+    expect run_command("nodes --at {time} {options}") == CommandResult { stdout }
+  })
+}
+
 // Each of these cycles would only be invoiced to bill records that had waited for a former owner.
 test "records don't wait for a former owner that's down" with scenarios {
   arguments = each(
@@ -286,6 +304,7 @@ test "a failed audit exits with 1, and says what was broken" with scenarios {
       """
     expect run_command("invoices {faults}").exit_code == 1
     expect run_command("trace {faults}").exit_code == 1
+    expect run_command("nodes --at 0s {faults}").exit_code == 1
 
     swept = run_command("sweep --runs 1 {faults}")
     expect swept.exit_code == 1 and swept.stdout.starts_with("seed 2: FAILED")

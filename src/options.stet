@@ -44,6 +44,7 @@ pub type Command =
   | run                // summarize each cycle's invoices, and audit them
   | invoices(Listing)  // list the invoices
   | trace(Tracing)     // list the moves, closes and crashes in order
+  | nodes(Viewing)     // show each node's state and shards at some time
   | sweep(Sweeping)    // audit many seeds, and list those that fail
 
 pub type Index = Int where 0 <= it < 1 << 31
@@ -64,6 +65,12 @@ pub data Tracing {
 }
 
 pub Tracing is cli.Cli
+
+pub data Viewing {
+  at: Time,  // after all that happened by this time, or as the run ended if that's earlier
+}
+
+pub Viewing is cli.Cli { at as "--at TIME" }
 
 pub data Sweeping {
   runs: Count = 100,  // how many seeds to try, from --seed up

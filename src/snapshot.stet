@@ -1,0 +1,46 @@
+// The cluster as it was at one moment of a run, going by the run's history.
+import ./history { Entry }
+import ./layout { Layout, ShardId }
+
+type State = serving | crashed
+
+type NodeView { state: State = :serving, shards: Set<ShardId> = Set() }
+
+// Lists each node's state and shards after all that happened by `time`, and then any shards that
+// have no owner.
+pub fn text(layout: Layout, history: [Entry], time: Duration) -> Text {
+  var output = "", owned = Set<ShardId>()
+  for id, node in nodes_at(layout, history, time) {
+    output.add(line("node {id} {node.state.name}", node.shards.keys()))
+    owned.add_all(node.shards)
+  }
+
+  moving = List.filled_by(layout.shards, at => ShardId(at)).filter(shard => not owned.has(shard))
+  if not moving.is_empty() { output.add(line("moving", moving)) }
+  output
+}
+
+fn line(label: Str, shards: [ShardId]) -> Text {
+  label + shards.map(shard => Int(shard)).sorted().map(number => " {number}").join("") + "\n"
+}
+
+// A release or an adoption is in the history from the moment that it reaches the disk.
+fn nodes_at(layout: Layout, history: [Entry], time: Duration) -> List<NodeView> {
+  var nodes = List.filled(layout.nodes, NodeView {})
+  for at in 0..layout.shards {
+    nodes[Int(layout.first_owner(ShardId(at)))].shards.add(ShardId(at))
+  }
+
+  for entry in history {
+    if entry.time > time { break }
+    match entry.event {
+      :released(id, shard, _) => _ = nodes[Int(id)].shards.swap_remove(shard)
+      :adopted(id, shard, _) => nodes[Int(id)].shards.add(shard)
+      :crashed(id, _) => nodes[Int(id)].state = :crashed
+      :restarted(id) => nodes[Int(id)].state = :serving
+      :dropped_ledger(_, _) | :invoiced(_, _, _) | :faults_cleared => {}
+    }
+  }
+
+  nodes
+}
