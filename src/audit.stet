@@ -84,7 +84,7 @@ pub fn Audit.note_effect(edit self, node: NodeId, effect: Effect, now: Duration)
     :send(:to_sender(_, :acknowledge(id))) => if edit @records.get(id) is some(tracked) {
       tracked.is_acknowledged = true
     }
-    :save(_, :drop_ledger) | :send(_) => {}
+    :save(_, :drop_ledger) | :save_notice(_) | :send(_) => {}
   }
 }
 

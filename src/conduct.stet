@@ -4,6 +4,10 @@ import ./custody { Change, Custody, NodeId }
 import ./layout { Layout, ShardId }
 import ./messages { Packet, ToNode }
 import ./node { Effect }
+import ./notice { Notice }
+
+// All that a node saves.
+pub spec data State { shards: [Custody], notice: Notice }
 
 // What a node has been told so far: its layout, its messages and the time.
 pub spec data Past { layout: Layout, heard: [ToNode], now: Duration }
@@ -26,26 +30,32 @@ pub spec fn is_state_of(shards: [Custody], node: NodeId, layout: Layout) -> Bool
   }
 }
 
-// Carries out the effects in order on a disk that holds `shards`, and returns what it then holds.
+// Carries out the effects in order on a disk that holds `state`, and returns what it then holds.
 // It's none unless each effect is allowed by what's on the disk when its turn comes. So a reply
 // that comes before its save makes it none.
-pub spec fn replay(shards: [Custody], effects: [Effect], past: Past) -> [Custody]? {
-  last = effects.last() else return shards
-  after_effect(try replay(shards, effects[..effects.size - 1], past), last, past)
+pub spec fn replay(state: State, effects: [Effect], past: Past) -> State? {
+  last = effects.last() else return state
+  after_effect(try replay(state, effects[..effects.size - 1], past), last, past)
 }
 
-pub spec fn leads(shards: [Custody], effects: [Effect], past: Past, to: [Custody]) -> Bool {
-  replay(shards, effects, past) is some(end) and identical(end, to)
+pub spec fn leads(state: State, effects: [Effect], past: Past, to: State) -> Bool {
+  replay(state, effects, past) is some(end) and identical(end, to)
 }
 
-pub spec fn after_effect(shards: [Custody], effect: Effect, past: Past) -> [Custody]? {
+pub spec fn after_effect(state: State, effect: Effect, past: Past) -> State? {
   match effect {
     :save(shard, change) => {
-      custody = try shards.get(Int(shard))
+      custody = try state.shards.get(Int(shard))
       if not (custody.may_save(change) and has_cause(custody, shard, change, past)) { return none }
-      shards.with_item_at(Int(shard), try custody.after(change))
+      if change is :release(to) and state.notice.away == to { return none }
+      State { ..state, shards: state.shards.with_item_at(Int(shard), try custody.after(change)) }
     }
-    :send(packet) => if may_send(shards, packet, past) { shards } else { none }
+    :save_notice(notice) => {
+      if notice.number <= state.notice.number { return none }
+      if not any message in past.heard { message.brings(notice) } { return none }
+      State { ..state, notice }
+    }
+    :send(packet) => if may_send(state, packet, past) { state } else { none }
   }
 }
 
@@ -62,7 +72,8 @@ pub spec fn has_cause(custody: Custody, shard: ShardId, change: Change, past: Pa
   }
 }
 
-pub spec fn may_send(shards: [Custody], packet: Packet, past: Past) -> Bool {
+pub spec fn may_send(state: State, packet: Packet, past: Past) -> Bool {
+  shards = state.shards
   match packet {
     :to_sender(sender, :acknowledge(id)) => sender == id.sender and any message in past.heard {
       message is :submit(record)
@@ -84,58 +95,58 @@ pub spec fn may_send(shards: [Custody], packet: Packet, past: Past) -> Bool {
         and shards.get(Int(shard)) is some(custody)
         and custody.may_send(:confirm(to, epoch))
     }
-    :to_node(_, :load(_)) => true
-    :to_node(_, :submit(_) | :search(_)) => false
+    :to_node(_, :load(_, notice)) => notice == state.notice
+    :to_node(_, :submit(_) | :search(_) | :notice(_)) => false
   }
 }
 
-pub proof fn replay_joined(shards: [Custody], first: [Effect], second: [Effect], past: Past) {
-  claim if replay(shards, first, past) is some(middle) {
-    identical(replay(shards, first + second, past), replay(middle, second, past))
+pub proof fn replay_joined(state: State, first: [Effect], second: [Effect], past: Past) {
+  claim if replay(state, first, past) is some(middle) {
+    identical(replay(state, first + second, past), replay(middle, second, past))
   } else {
-    replay(shards, first + second, past) is none
+    replay(state, first + second, past) is none
   }
 
-  if second.size > 0 {
-    replay_joined(shards, first, second[..second.size - 1], past)
-  }
+  if second.size > 0 { replay_joined(state, first, second[..second.size - 1], past) }
 }
 
 // What was allowed stays allowed, whatever the node hears later.
-pub proof fn replay_later(shards: [Custody], effects: [Effect], past: Past, later: Past) {
+pub proof fn replay_later(state: State, effects: [Effect], past: Past, later: Past) {
   require past.leads_to(later)
 
-  claim if replay(shards, effects, past) is some(end) { leads(shards, effects, later, end) }
+  claim if replay(state, effects, past) is some(end) { leads(state, effects, later, end) }
 
   if effects.size > 0 {
-    replay_later(shards, effects[..effects.size - 1], past, later)
-    if replay(shards, effects[..effects.size - 1], past) is some(middle) {
+    replay_later(state, effects[..effects.size - 1], past, later)
+    if replay(state, effects[..effects.size - 1], past) is some(middle) {
       effect_later(middle, effects[effects.size - 1], past, later)
     }
   }
 }
 
-proof fn effect_later(shards: [Custody], effect: Effect, past: Past, later: Past) {
+proof fn effect_later(state: State, effect: Effect, past: Past, later: Past) {
   require past.leads_to(later)
 
-  claim if after_effect(shards, effect, past) is not none {
-    identical(after_effect(shards, effect, later), after_effect(shards, effect, past))
+  claim if after_effect(state, effect, past) is not none {
+    identical(after_effect(state, effect, later), after_effect(state, effect, past))
   }
 }
 
 // The saves don't depend on the sends, so a crash may drop those.
-pub proof fn replay_saves(shards: [Custody], effects: [Effect], past: Past) {
-  claim if replay(shards, effects, past) is some(end) {
-    leads(shards, effects.filter(effect => effect is :save(_, _)), past, end)
+pub proof fn replay_saves(state: State, effects: [Effect], past: Past) {
+  claim if replay(state, effects, past) is some(end) {
+    leads(state, effects.filter(effect => effect is not :send(_)), past, end)
   }
 
-  if effects.size > 0 { replay_saves(shards, effects[..effects.size - 1], past) }
+  if effects.size > 0 { replay_saves(state, effects[..effects.size - 1], past) }
 }
 
-pub proof fn replay_loads(shards: [Custody], effects: [Effect], past: Past) {
-  require every effect in effects { effect is :send(:to_node(_, :load(_))) }
+pub proof fn replay_loads(state: State, effects: [Effect], past: Past) {
+  require every effect in effects {
+    effect is :send(:to_node(_, :load(_, notice))) and notice == state.notice
+  }
 
-  claim leads(shards, effects, past, shards)
+  claim leads(state, effects, past, state)
 
-  if effects.last() is some(last) { replay_loads(shards, effects[..effects.size - 1], past) }
+  if effects.last() is some(last) { replay_loads(state, effects[..effects.size - 1], past) }
 }

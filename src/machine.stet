@@ -1,11 +1,12 @@
 // The simulated computer that a node runs on. Its disk takes time to save, and a crash leaves
 // nothing but what's on that disk.
-import ./conduct { Past, is_state_of, leads, replay_joined, replay_later, replay_saves }
+import ./conduct { Past, State, is_state_of, leads, replay_joined, replay_later, replay_saves }
 import ./custody { Custody, NodeId }
 import ./dice { Dice }
 import ./layout { Layout, ShardId }
 import ./messages { ToNode }
 import ./node { Effect, Node, first_state }
+import ./notice { Notice }
 import ./usage { Invoice, next_number }
 
 const fastest_save = 1ms
@@ -33,6 +34,7 @@ pub type Machine {
 
   // The disk.
   pub readonly saved: List<Custody>,
+  pub readonly notice: Notice = Notice {},
   pub readonly invoices: List<Issued> = [],
 }
   claim @clock >= 0s and is_state_of(@saved, @id, @layout)
@@ -42,10 +44,10 @@ pub type Machine {
   claim match @node {
     some(node) => (node.id, node.layout) == (@id, @layout)
       and leads(
-        @saved,
+        State { shards: @saved, notice: @notice },
         effects_in(@queue),
         Past { layout: @layout, heard: @heard, now: @clock },
-        node.shards,
+        node.state(),
       )
     none => @queue.is_empty()
   }
@@ -59,22 +61,24 @@ spec fn effects_in(queue: Deque<Queued>) -> [Effect] { queue.items().map(queued 
 
 pub spec fn Machine.past(self) -> Past { Past { layout: @layout, heard: @heard, now: @clock } }
 
+pub spec fn Machine.disk(self) -> State { State { shards: @saved, notice: @notice } }
+
 pub spec fn Machine.issued(self) -> [Invoice] { @invoices.map(issued => issued.invoice) }
 
 // Just these effects have reached the disk or the network since `before`, and each was allowed.
 pub spec fn Machine.has_done(self, effects: [Effect], before: Machine) -> Bool {
-  leads(before.saved, effects, @past(), @saved)
+  leads(before.disk(), effects, @past(), @disk())
     and @issued() == before.issued() + effects.flat_map(effect => effect.invoices())
     and identical(@heard, before.heard)
 }
 
 pub spec fn Machine.has_disk_of(self, other: Machine) -> Bool {
-  identical(@saved, other.saved) and @invoices == other.invoices
+  identical(@disk(), other.disk()) and @invoices == other.invoices
 }
 
 pub fn Machine.new(id: NodeId, layout: Layout) -> Machine {
   saved = first_state(id, layout)
-  Machine { id, layout, node: Node(id, layout, saved), saved }
+  Machine { id, layout, node: Node(id, layout, saved, Notice {}), saved }
 }
 
 pub fn Machine.is_up(self) -> Bool { @node is not none }
@@ -97,9 +101,10 @@ pub fn Machine.run(edit self, take input: Input, now: Duration, edit dice: Dice)
   @advance(now)
   if input is :message(message) { @hear(proof_only(message)) }
   spec past = @past()
+  spec disk = @disk()
   spec queued = effects_in(@queue)
   edit node = @node else return none
-  spec memory = node.shards
+  spec memory = node.state()
   spec told = if input is :message(message) {
     Past { ..past, heard: [message], now: 0s }
   } else {
@@ -113,11 +118,11 @@ pub fn Machine.run(edit self, take input: Input, now: Duration, edit dice: Dice)
   }
 
   proof replay_later(memory, effects, told, past)
-  proof replay_joined(@saved, queued, effects, past)
+  proof replay_joined(disk, queued, effects, past)
   if effects.is_empty() { return none }
 
   var ready_at = now
-  if effects.any(effect => effect is :save(_, _)) {
+  if effects.any(effect => effect is not :send(_)) {
     ready_at += dice.time_between(fastest_save, slowest_save)
   }
 
@@ -182,7 +187,7 @@ pub fn Machine.crash(edit self, now: Duration, edit dice: Dice) -> (List<Effect>
 pub fn Machine.restart(edit self) {
   require not @is_up()
 
-  @node = Node(@id, @layout, @saved)
+  @node = Node(@id, @layout, @saved, @notice)
 }
 
 fn Machine.advance(edit self, now: Duration) {
@@ -190,14 +195,14 @@ fn Machine.advance(edit self, now: Duration) {
 
   claim identical(self, Machine { ..old self, clock: now })
 
-  proof replay_later(@saved, effects_in(@queue), @past(), Past { ..@past(), now })
+  proof replay_later(@disk(), effects_in(@queue), @past(), Past { ..@past(), now })
   @clock = now
 }
 
 fn Machine.hear(edit self, message: ProofOnly<ToNode>) {
   claim identical(@heard, old @heard + [message])
 
-  proof replay_later(@saved, effects_in(@queue), @past(), Past {
+  proof replay_later(@disk(), effects_in(@queue), @past(), Past {
     ..@past(),
     heard: @heard + [message],
   })
@@ -207,9 +212,9 @@ fn Machine.hear(edit self, message: ProofOnly<ToNode>) {
 
 fn Machine.drop_sends(edit self) {
   spec effects = effects_in(@queue)
-  proof replay_saves(@saved, effects, @past())
-  @queue.retain(queued => queued.effect is :save(_, _))
-  prove identical(effects_in(@queue), effects.filter(effect => effect is :save(_, _)))
+  proof replay_saves(@disk(), effects, @past())
+  @queue.retain(queued => queued.effect is not :send(_))
+  prove identical(effects_in(@queue), effects.filter(effect => effect is not :send(_)))
 }
 
 fn Machine.complete_first(edit self) -> Effect {
@@ -219,7 +224,7 @@ fn Machine.complete_first(edit self) -> Effect {
   spec effects = effects_in(@queue)
   Queued { effect, .. } = @queue.pop_front() else panic("nothing is queued")
   prove identical(effects, [effect] + effects_in(@queue))
-  proof replay_joined(@saved, [effect], effects_in(@queue), past)
+  proof replay_joined(@disk(), [effect], effects_in(@queue), past)
   if effect is :save(shard, change) {
     @saved[Int(shard)].apply(change)
     if change is :close_cycle(invoices) {
@@ -227,12 +232,14 @@ fn Machine.complete_first(edit self) -> Effect {
     }
   }
 
+  if effect is :save_notice(notice) { @notice = notice }
+
   effect
 }
 
 // Once nothing is queued, the disk has just what the memory has.
 pub proof fn disk_catches_up(machine: Machine) {
   claim if machine.is_idle() {
-    machine.node is some(node) and identical(node.shards, machine.saved)
+    machine.node is some(node) and identical(node.state(), machine.disk())
   }
 }

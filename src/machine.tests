@@ -36,3 +36,20 @@ test "a crash keeps any number of the unfinished saves, and a restart has only t
 
   expect outcomes == Set.of([0, 1, 2, 3])
 }
+
+test "a notice is saved like any other change, and a restart goes by what was saved" {
+  layout = Layout { nodes: 2, shards: 1, accounts: 1, cycle_length: 1m }
+  var outcomes = Set<Int>()
+  for seed in 0..20 {
+    var machine = Machine(NodeId(0), layout), dice = Dice(seed, :disks)
+    notice = Notice { number: 1, away: NodeId(1) }
+    expect machine.run(:message(:notice(notice)), 0s, edit dice) is some(time) and time > 0s
+    (_, lost) = machine.crash(0s, edit dice)
+    machine.restart()
+    _ = machine.run(:move(ShardId(0), NodeId(1)), 0s, edit dice)
+    expect machine.is_serving(ShardId(0)) == (lost == 0)
+    outcomes.add(lost)
+  }
+
+  expect outcomes == Set.of([0, 1])
+}

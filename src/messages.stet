@@ -1,6 +1,7 @@
-// All that travels over the network.
+// All that travels over the network, and what an operator tells a node about maintenance.
 import ./custody { NodeId, Offer, Route }
 import ./layout { Layout, ShardId }
+import ./notice { Notice }
 import ./planner { Load }
 import ./usage { Record, RecordId, SenderId }
 
@@ -12,7 +13,8 @@ pub type ToNode =
   | search(Search)
   | offer(ShardId, Offer)
   | confirm(ShardId, epoch: Int)
-  | load(Load)
+  | load(Load, Notice)  // with its node's latest notice, so that others learn when it's back
+  | notice(Notice)      // from the operator
 
 pub type ToSender =
   | acknowledge(RecordId)
@@ -28,6 +30,10 @@ pub fn ToNode.fits(self, layout: Layout) -> Bool {
     :search(search) => search.epochs.all((shard, _) => layout.has_shard(shard))
     :offer(shard, offer) => layout.is_ledger_of(shard, offer.ledger)
     :confirm(shard, _) => layout.has_shard(shard)
-    :load(_) => true
+    :load(_, _) | :notice(_) => true
   }
+}
+
+pub spec fn ToNode.brings(self, notice: Notice) -> Bool {
+  self is :load(_, brought) | :notice(brought) and brought == notice
 }

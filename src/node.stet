@@ -1,16 +1,17 @@
 // The rules that a billing node follows. They use no clock, disk or network: each call is given
 // what happened, and returns what to do about it.
 import ./balancer { Balancer }
-import ./conduct { Past, is_state_of, leads, replay_joined, replay_loads }
+import ./conduct { Past, State, is_state_of, leads, replay_joined, replay_loads }
 import ./custody { Change, Custody, Event, NodeId, Reply }
 import ./layout { Layout, ShardId }
 import ./ledger { Ledger }
 import ./messages { Packet, Search, ToNode, ToSender }
+import ./notice { Notice }
 import ./usage { Invoice, next_number }
 
 // A node's host must carry out its effects in order, and send nothing until all the saves before
 // it are on the disk. That includes the saves from earlier calls.
-pub type Effect = save(ShardId, Change) | send(Packet)
+pub type Effect = save(ShardId, Change) | save_notice(Notice) | send(Packet)
 
 pub spec fn Effect.invoices(self) -> [Invoice] {
   if self is :save(_, :close_cycle(invoices)) { invoices } else { [] }
@@ -20,10 +21,13 @@ pub type Node {
   pub readonly id: NodeId,
   pub readonly layout: Layout,
   pub readonly shards: List<Custody>,
+  pub readonly notice: Notice,  // the newest that it has heard
   balancer: Balancer,
 }
   claim is_state_of(@shards, @id, @layout)
   claim every method { @id == old @id and @layout == old @layout }
+
+pub spec fn Node.state(self) -> State { State { shards: @shards, notice: @notice } }
 
 // What's on a node's disk before it first starts.
 pub fn first_state(id: NodeId, layout: Layout) -> List<Custody> {
@@ -37,10 +41,10 @@ pub fn first_state(id: NodeId, layout: Layout) -> List<Custody> {
 
 // Starts a node from what it saved. There's no recovery step, since `tick` finds any work that a
 // crash interrupted.
-pub fn Node.new(id: NodeId, layout: Layout, take saved: List<Custody>) -> Node {
+pub fn Node.new(id: NodeId, layout: Layout, take saved: List<Custody>, notice: Notice) -> Node {
   proved require is_state_of(saved, id, layout)
 
-  Node { id, layout, shards: saved, balancer: Balancer(id) }
+  Node { id, layout, shards: saved, notice, balancer: Balancer(id) }
 }
 
 pub fn Node.owns(self, shard: ShardId) -> Bool { @shards[Int(shard)].is_owner() }
@@ -49,7 +53,12 @@ pub fn Node.receive(edit self, take message: ToNode) -> List<Effect> {
   require message.fits(@layout)
 
   claim never panics except [next_number, Balancer.note_record]
-  claim leads(old @shards, result, Past { layout: @layout, heard: [old message], now: 0s }, @shards)
+  claim leads(
+    (old self).state(),
+    result,
+    Past { layout: @layout, heard: [old message], now: 0s },
+    @state(),
+  )
 
   // An owner acknowledges a record, and any other node says where its shard went.
   claim if old message is :submit(record) {
@@ -85,16 +94,24 @@ pub fn Node.receive(edit self, take message: ToNode) -> List<Effect> {
     :search(search) => @answer(search)
     :offer(shard, offer) => @handle(shard, :offered(offer))
     :confirm(shard, epoch) => @handle(shard, :confirmed(epoch))
-    :load(load) => {
+    :load(load, notice) => {
       @balancer.note_load(load)
-      []
+      @learn(notice)
     }
+    :notice(notice) => @learn(notice)
   }
+}
+
+// Notices may come in any order, and only the newest counts.
+fn Node.learn(edit self, notice: Notice) -> List<Effect> {
+  if notice.number <= @notice.number { return [] }
+  @notice = notice
+  [:save_notice(notice)]
 }
 
 // Every node is asked, so only an owner answers, and only if the sender's route is out of date.
 fn Node.answer(self, search: Search) -> List<Effect> {
-  claim every past: Past { leads(@shards, result, past, @shards) }
+  claim every past: Past { leads(@state(), result, past, @state()) }
 
   var effects = List<Effect>()
   for shard, epoch in search.epochs {
@@ -107,15 +124,16 @@ fn Node.answer(self, search: Search) -> List<Effect> {
   effects
 }
 
-// Starts to hand over a shard. It does nothing unless this node is the owner.
+// Starts to hand over a shard. It does nothing unless this node is the owner, or if the receiver is
+// in maintenance as far as this node knows.
 pub fn Node.move_shard(edit self, shard: ShardId, to: NodeId) -> List<Effect> {
   require @layout.has_shard(shard) and @layout.has_node(to)
 
   claim every past: Past {
-    if past.layout == @layout { leads(old @shards, result, past, @shards) }
+    if past.layout == @layout { leads((old self).state(), result, past, @state()) }
   }
 
-  if not @owns(shard) { return [] }
+  if not @owns(shard) or @notice.away == to { return [] }
   @handle(shard, :move_wanted(to)) + @handle(shard, :offer_due)
 }
 
@@ -124,7 +142,7 @@ pub fn Node.move_shard(edit self, shard: ShardId, to: NodeId) -> List<Effect> {
 pub fn Node.tick(edit self, now: Duration) -> List<Effect> {
   require now >= 0s
 
-  claim leads(old @shards, result, Past { layout: @layout, heard: [], now }, @shards)
+  claim leads((old self).state(), result, Past { layout: @layout, heard: [], now }, @state())
 
   claim every at, custody in old @shards {
     is_tended(custody, ShardId(at), @shards[at], result, @layout, now)
@@ -134,7 +152,7 @@ pub fn Node.tick(edit self, now: Duration) -> List<Effect> {
   last_ended = @layout.cycle_at(now) - 1
   spec past = Past { layout: @layout, heard: [], now }
   for at in 0..@shards.size {
-    invariant leads(old @shards, effects, past, @shards)
+    invariant leads((old self).state(), effects, past, @state())
     invariant every later in at..@shards.size { identical(@shards[later], (old @shards)[later]) }
     invariant every done in 0..at {
       is_tended((old @shards)[done], ShardId(done), @shards[done], effects, @layout, now)
@@ -151,7 +169,7 @@ pub fn Node.tick(edit self, now: Duration) -> List<Effect> {
       invariant @shards[at].route == (old @shards)[at].route and @shards[at].ledger is not none
 
       closing = @handle(ShardId(at), :cycle_ended(last_ended))
-      proof replay_joined(old @shards, effects, closing, past)
+      proof replay_joined((old self).state(), effects, closing, past)
       if closing.is_empty() { break }
       effects.append(closing)
     }
@@ -161,7 +179,7 @@ pub fn Node.tick(edit self, now: Duration) -> List<Effect> {
   }
 
   rebalancing = @rebalance(now)
-  proof replay_joined(old @shards, effects, rebalancing, past)
+  proof replay_joined((old self).state(), effects, rebalancing, past)
   effects + rebalancing
 }
 
@@ -186,15 +204,15 @@ spec fn is_tended(
 fn Node.rebalance(edit self, now: Duration) -> List<Effect> {
   claim every at, custody in @shards { identical(custody.ledger, (old @shards)[at].ledger) }
   claim every past: Past {
-    if past.layout == @layout { leads(old @shards, result, past, @shards) }
+    if past.layout == @layout { leads((old self).state(), result, past, @state()) }
   }
 
   match @balancer.tick(now) {
     some(:announce(load)) => {
       others = List.filled_by(@layout.nodes, id => NodeId(id)).filter(id => id != @id)
-      sends = others.map(id => Effect.send(:to_node(id, :load(load))))
-      prove every past: Past { leads(@shards, sends, past, @shards) } by {
-        replay_loads(@shards, sends, past)
+      sends = others.map(id => Effect.send(:to_node(id, :load(load, @notice))))
+      prove every past: Past { leads(@state(), sends, past, @state()) } by {
+        replay_loads(@state(), sends, past)
       }
 
       sends
@@ -207,10 +225,11 @@ fn Node.rebalance(edit self, now: Duration) -> List<Effect> {
 // Every change to a shard is made here.
 fn Node.handle(edit self, shard: ShardId, event: Event) -> List<Effect> {
   proved require is_about(@layout, shard, event)
+  proved require if event is :move_wanted(to) { @notice.away != to }
 
   claim every past: Past {
     if past.layout == @layout and explains(past, shard, event) {
-      leads(old @shards, result, past, @shards)
+      leads((old self).state(), result, past, @state())
     }
   }
 

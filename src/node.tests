@@ -5,7 +5,9 @@ import ./samples { record }
 // Node 0 starts with shards 0 and 2, and node 1 with shards 1 and 3. Each shard has one account.
 const small = Layout { nodes: 2, shards: 4, accounts: 4, cycle_length: 1m }
 
-fn fresh(id: Int) -> Node { Node(NodeId(id), small, first_state(NodeId(id), small)) }
+fn fresh(id: Int) -> Node {
+  Node(NodeId(id), small, first_state(NodeId(id), small), Notice {})
+}
 
 // Returns the account and cycle of each invoice that the effects save.
 fn invoiced(effects: [Effect]) -> List<(Int, Int)> {
@@ -35,7 +37,7 @@ test "a move is saved before it's offered, and offered again after a restart" {
   [:save(_, :release(_)), :send(offer)] =
     giver.move_shard(ShardId(0), NodeId(1)) else panic("no move")
 
-  var restarted = Node(NodeId(0), small, giver.shards)
+  var restarted = Node(NodeId(0), small, giver.shards, giver.notice)
   expect restarted.tick(1s) == [:send(offer)]
 
   :to_node(_, message) = offer else panic("not for a node")
@@ -71,12 +73,12 @@ fn busy() -> Node {
     _ = node.receive(:submit(record(sequence, account: sequence % 2 * 2)))
   }
 
-  _ = node.receive(:load(Load { node: NodeId(1), window: 1, shards: [] }))
+  _ = node.receive(:load(Load { node: NodeId(1), window: 1, shards: [] }, Notice {}))
   node
 }
 
 fn announces(effects: [Effect]) -> Bool {
-  effects.any(effect => effect is :send(:to_node(_, :load(_))))
+  effects.any(effect => effect is :send(:to_node(_, :load(_, _))))
 }
 
 fn releases(effects: [Effect]) -> Bool { effects.any(effect => effect is :save(_, :release(_))) }
@@ -95,7 +97,7 @@ fn Node.take_part_in_move(edit self, is_giver: Bool) {
 
 test "a busy node tells the others its load, and then gives a shard away" {
   var node = busy()
-  expect node.tick(10s) is [:send(:to_node(to, :load(load)))]
+  expect node.tick(10s) is [:send(:to_node(to, :load(load, _)))]
     and to == NodeId(1)
     and load.total() == 100
   expect node.tick(10.5s) is [:save(shard, :release(to)), :send(_)]
@@ -120,5 +122,25 @@ test "a node also sits out if a shard came or went after it announced its load" 
 test "a record that's repeated adds nothing to a node's load" {
   var node = busy()
   for _ in 0..10 { _ = node.receive(:submit(record(0))) }
-  expect node.tick(10s) is [:send(:to_node(_, :load(load)))] and load.total() == 100
+  expect node.tick(10s) is [:send(:to_node(_, :load(load, _)))] and load.total() == 100
+}
+
+const node_1_leaves = Notice { number: 1, away: NodeId(1) }
+const node_1_is_back = Notice { number: 2 }
+
+test "a node gives nothing to one that's in maintenance" {
+  var node = busy()
+  expect node.receive(:notice(node_1_leaves)) == [:save_notice(node_1_leaves)]
+  expect node.move_shard(ShardId(0), NodeId(1)).is_empty()
+  expect node.tick(10s) is [:send(:to_node(_, :load(_, notice)))] and notice == node_1_leaves
+  expect not releases(node.tick(10.5s))
+}
+
+test "a load shows that its node is back in service, and an older notice doesn't undo that" {
+  var node = fresh(0)
+  _ = node.receive(:notice(node_1_leaves))
+  expect node.receive(:load(Load { node: NodeId(1), window: 1, shards: [] }, node_1_is_back))
+    == [:save_notice(node_1_is_back)]
+  expect node.receive(:notice(node_1_leaves)).is_empty()
+  expect releases(node.move_shard(ShardId(0), NodeId(1)))
 }

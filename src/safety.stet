@@ -101,9 +101,10 @@ fn Cluster.finish_effects(edit self, at: Size, is_crash: Bool, edit dice: Dice) 
   proved require at < @machines.size
 
   before = @machines[at].saved
+  notice = @machines[at].notice
   edit machine = @machines[at]
   done = if is_crash { machine.crash(@now, edit dice).0 } else { machine.complete(@now) }
-  @witness.note_all(at, done, before, proof_only(@machines[at].past()))
+  @witness.note_all(at, done, before, notice, proof_only(@machines[at].past()))
 }
 
 // What follows is true after any steps, and is about what's on the disks and on the network.

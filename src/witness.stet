@@ -1,10 +1,11 @@
 // Follows one shard through the effects that leave a cluster's machines, and proves that each one
 // that concerns it is a step of its ShardModel. The program never runs it.
-import ./conduct { Past, after_effect, is_state_of, leads, replay, replay_joined }
+import ./conduct { Past, State, after_effect, is_state_of, leads, replay, replay_joined }
 import ./custody { Change, Custody, NodeId }
 import ./layout { Layout, ShardId }
 import ./messages { Packet, Search, ToNode }
 import ./node { Effect }
+import ./notice { Notice }
 import ./shard_model { ShardModel }
 import ./usage { Cycle, Invoice, Record }
 
@@ -31,7 +32,7 @@ pub spec fn is_known(packet: Packet, layout: Layout, shard: ShardId, model: Shar
       :submit(record) => record.id != model.watched.id or record == model.watched
       :offer(about, offer) => to == offer.route.owner and (about != shard or model.has_offer(offer))
       :confirm(about, epoch) => about != shard or model.confirmed_epochs.has(epoch)
-      :search(_) | :load(_) => true
+      :search(_) | :load(_, _) | :notice(_) => true
     }
     :to_sender(_, :acknowledge(id)) => id != model.watched.id or model.is_acknowledged
     :to_sender(_, :redirect(_, _) | :found(_, _)) => true
@@ -104,28 +105,32 @@ pub fn Witness.note_search(edit self, to: NodeId, search: Search) {
   @sent.push(:to_node(to, :search(search)))
 }
 
-// Notes the effects that have left a node, whose disk held `before` until then.
+// Notes the effects that have left a node, whose disk held `before` and `old_notice` until then.
 pub fn Witness.note_all(
   edit self,
   at: Size,
   effects: [Effect],
   before: [Custody],
+  old_notice: Notice,
   past: ProofOnly<Past>,
 ) {
-  proved require @knows(at, before, past) and replay(before, effects, past) is not none
+  proved require @knows(at, before, past)
+    and replay(State { shards: before, notice: old_notice }, effects, past) is not none
 
+  spec start = State { shards: before, notice: old_notice }
   claim @follows(old self, at, effects.flat_map(effect => effect.invoices()))
-  claim replay(before, effects, past) is some(after) and @knows(at, after, past)
+  claim replay(start, effects, past) is some(after) and @knows(at, after.shards, past)
 
-  var disk = copy before
+  var disk = copy before, notice = old_notice
   for done, effect in effects {
-    invariant leads(before, effects[..done], past, disk) and @knows(at, disk, past)
+    invariant leads(start, effects[..done], past, State { shards: disk, notice })
+      and @knows(at, disk, past)
     invariant @follows(old self, at, effects[..done].flat_map(each => each.invoices()))
 
-    proof replay_joined(before, effects[..done + 1], effects[done + 1..], past)
+    proof replay_joined(start, effects[..done + 1], effects[done + 1..], past)
     prove identical(effects[..done + 1] + effects[done + 1..], effects)
     prove identical(effects[..done + 1][..done], effects[..done])
-    @note(at, effect, edit disk, past)
+    @note(at, effect, edit disk, edit notice, past)
   }
 }
 
@@ -134,12 +139,15 @@ fn Witness.note(
   at: Size,
   effect: Effect,
   edit disk: List<Custody>,
+  edit notice: Notice,
   past: ProofOnly<Past>,
 ) {
-  proved require @knows(at, disk, past) and after_effect(disk, effect, past) is not none
+  proved require @knows(at, disk, past)
+    and after_effect(State { shards: disk, notice }, effect, past) is not none
 
   claim @follows(old self, at, effect.invoices()) and @knows(at, disk, past)
-  claim after_effect(old disk, effect, past) is some(after) and identical(after, disk)
+  claim after_effect(State { shards: old disk, notice: old notice }, effect, past) is some(after)
+    and identical(after, State { shards: disk, notice })
 
   match effect {
     :save(shard, change) => if shard == @shard {
@@ -153,6 +161,7 @@ fn Witness.note(
     } else {
       proof other_shard_bills_others(@layout, shard, disk[Int(shard)], change, @model.watched)
     }
+    :save_notice(newer) => notice = newer
     :send(packet) => {
       match packet {
         :to_node(_, :offer(shard, offer)) if shard == @shard => @model.send(at, :offer(offer))
