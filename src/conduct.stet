@@ -9,15 +9,17 @@ import ./notice { Notice }
 // All that a node saves.
 pub spec data State { shards: [Custody], notice: Notice }
 
-// What a node has been told so far: its layout, its messages and the time.
-pub spec data Past { layout: Layout, heard: [ToNode], now: Duration }
+// What a node has been told so far: its id, its layout, its messages and the time.
+pub spec data Past { node: NodeId, layout: Layout, heard: [ToNode], now: Duration }
 
 pub spec fn Past.has_heard(self, message: ToNode) -> Bool {
   any each in @heard { identical(each, message) }
 }
 
 pub spec fn Past.leads_to(self, later: Past) -> Bool {
-  @layout == later.layout and @now <= later.now and every each in @heard { later.has_heard(each) }
+  (@node, @layout) == (later.node, later.layout)
+    and @now <= later.now
+    and every each in @heard { later.has_heard(each) }
 }
 
 // These are one node's shards, and each ledger is in its own shard's place.
@@ -95,7 +97,10 @@ pub spec fn may_send(state: State, packet: Packet, past: Past) -> Bool {
         and shards.get(Int(shard)) is some(custody)
         and custody.may_send(:confirm(to, epoch))
     }
-    :to_node(_, :load(_, notice)) => notice == state.notice
+    :to_node(_, :load(_, notice) | :leaving(notice)) => notice == state.notice
+    :to_node(to, :promise(promise)) => state.notice == Notice { number: promise.number, away: to }
+      and promise.node == past.node
+      and (promise.is_giving or every custody in shards { not custody.is_giving_to(to) })
     :to_node(_, :submit(_) | :search(_) | :notice(_)) => false
   }
 }
@@ -141,12 +146,12 @@ pub proof fn replay_saves(state: State, effects: [Effect], past: Past) {
   if effects.size > 0 { replay_saves(state, effects[..effects.size - 1], past) }
 }
 
-pub proof fn replay_loads(state: State, effects: [Effect], past: Past) {
+pub proof fn replay_notices(state: State, effects: [Effect], past: Past) {
   require every effect in effects {
-    effect is :send(:to_node(_, :load(_, notice))) and notice == state.notice
+    effect is :send(:to_node(_, :load(_, notice) | :leaving(notice))) and notice == state.notice
   }
 
   claim leads(state, effects, past, state)
 
-  if effects.last() is some(last) { replay_loads(state, effects[..effects.size - 1], past) }
+  if effects.last() is some(last) { replay_notices(state, effects[..effects.size - 1], past) }
 }

@@ -60,6 +60,8 @@ pub fn Custody.is_owner(self) -> Bool { @route.owner == @node }
 
 pub fn Custody.is_giving(self) -> Bool { not @is_owner() and @ledger is not none }
 
+pub fn Custody.is_giving_to(self, node: NodeId) -> Bool { @is_giving() and @route.owner == node }
+
 // Whether a node in this state may make a change.
 pub spec fn Custody.may_save(self, change: Change) -> Bool {
   match change {

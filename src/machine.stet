@@ -46,7 +46,7 @@ pub type Machine {
       and leads(
         State { shards: @saved, notice: @notice },
         effects_in(@queue),
-        Past { layout: @layout, heard: @heard, now: @clock },
+        Past { node: @id, layout: @layout, heard: @heard, now: @clock },
         node.state(),
       )
     none => @queue.is_empty()
@@ -59,7 +59,9 @@ pub type Machine {
 
 spec fn effects_in(queue: Deque<Queued>) -> [Effect] { queue.items().map(queued => queued.effect) }
 
-pub spec fn Machine.past(self) -> Past { Past { layout: @layout, heard: @heard, now: @clock } }
+pub spec fn Machine.past(self) -> Past {
+  Past { node: @id, layout: @layout, heard: @heard, now: @clock }
+}
 
 pub spec fn Machine.disk(self) -> State { State { shards: @saved, notice: @notice } }
 

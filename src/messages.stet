@@ -1,5 +1,6 @@
 // All that travels over the network, and what an operator tells a node about maintenance.
 import ./custody { NodeId, Offer, Route }
+import ./drain { Promise }
 import ./layout { Layout, ShardId }
 import ./notice { Notice }
 import ./planner { Load }
@@ -15,6 +16,8 @@ pub type ToNode =
   | confirm(ShardId, epoch: Int)
   | load(Load, Notice)  // with its node's latest notice, so that others learn when it's back
   | notice(Notice)      // from the operator
+  | leaving(Notice)     // from a draining node, to ask for a promise
+  | promise(Promise)
 
 pub type ToSender =
   | acknowledge(RecordId)
@@ -23,17 +26,19 @@ pub type ToSender =
 
 pub type Packet = to_node(NodeId, ToNode) | to_sender(SenderId, ToSender)
 
-// The message is about an account or a shard that exists, and an offer has its own shard's ledger.
+// The message is about an account, a shard or a node that exists, and an offer has its own shard's
+// ledger.
 pub fn ToNode.fits(self, layout: Layout) -> Bool {
   match self {
     :submit(record) => layout.has_account(record.account)
     :search(search) => search.epochs.all((shard, _) => layout.has_shard(shard))
     :offer(shard, offer) => layout.is_ledger_of(shard, offer.ledger)
     :confirm(shard, _) => layout.has_shard(shard)
-    :load(_, _) | :notice(_) => true
+    :promise(promise) => layout.has_node(promise.node)
+    :load(_, _) | :notice(_) | :leaving(_) => true
   }
 }
 
 pub spec fn ToNode.brings(self, notice: Notice) -> Bool {
-  self is :load(_, brought) | :notice(brought) and brought == notice
+  self is :load(_, brought) | :notice(brought) | :leaving(brought) and brought == notice
 }

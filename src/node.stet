@@ -1,8 +1,9 @@
 // The rules that a billing node follows. They use no clock, disk or network: each call is given
 // what happened, and returns what to do about it.
 import ./balancer { Balancer }
-import ./conduct { Past, State, is_state_of, leads, replay_joined, replay_loads }
+import ./conduct { Past, State, is_state_of, leads, replay_joined, replay_notices }
 import ./custody { Change, Custody, Event, NodeId, Reply }
+import ./drain { Drain, Promise }
 import ./layout { Layout, ShardId }
 import ./ledger { Ledger }
 import ./messages { Packet, Search, ToNode, ToSender }
@@ -23,6 +24,7 @@ pub type Node {
   pub readonly shards: List<Custody>,
   pub readonly notice: Notice,  // the newest that it has heard
   balancer: Balancer,
+  drain: Drain = Drain(),
 }
   claim is_state_of(@shards, @id, @layout)
   claim every method { @id == old @id and @layout == old @layout }
@@ -49,6 +51,19 @@ pub fn Node.new(id: NodeId, layout: Layout, take saved: List<Custody>, notice: N
 
 pub fn Node.owns(self, shard: ShardId) -> Bool { @shards[Int(shard)].is_owner() }
 
+pub fn Node.is_draining(self) -> Bool { @notice.away == @id }
+
+// It owns no shard, and none is on its way to it or from it. So it may stop.
+pub fn Node.is_drained(self) -> Bool {
+  @is_draining()
+    and @others().all(id => @drain.cleared.has(id))
+    and @shards.all(custody => custody.ledger is none)
+}
+
+fn Node.others(self) -> List<NodeId> {
+  List.filled_by(@layout.nodes, id => NodeId(id)).filter(id => id != @id)
+}
+
 pub fn Node.receive(edit self, take message: ToNode) -> List<Effect> {
   require message.fits(@layout)
 
@@ -56,7 +71,7 @@ pub fn Node.receive(edit self, take message: ToNode) -> List<Effect> {
   claim leads(
     (old self).state(),
     result,
-    Past { layout: @layout, heard: [old message], now: 0s },
+    Past { node: @id, layout: @layout, heard: [old message], now: 0s },
     @state(),
   )
 
@@ -99,6 +114,11 @@ pub fn Node.receive(edit self, take message: ToNode) -> List<Effect> {
       @learn(notice)
     }
     :notice(notice) => @learn(notice)
+    :leaving(notice) => @learn(notice) + @promise()
+    :promise(promise) => {
+      if promise.number == @notice.number { @drain.note_promise(promise) }
+      []
+    }
   }
 }
 
@@ -106,7 +126,17 @@ pub fn Node.receive(edit self, take message: ToNode) -> List<Effect> {
 fn Node.learn(edit self, notice: Notice) -> List<Effect> {
   if notice.number <= @notice.number { return [] }
   @notice = notice
+  @drain = Drain()
   [:save_notice(notice)]
+}
+
+// Tells the node that's in maintenance that this one will start no more moves to it.
+fn Node.promise(self) -> List<Effect> {
+  leaver = @notice.away else return []
+  if leaver == @id { return [] }
+
+  is_giving = @shards.any(custody => custody.is_giving_to(leaver))
+  [:send(:to_node(leaver, :promise(Promise { node: @id, number: @notice.number, is_giving })))]
 }
 
 // Every node is asked, so only an owner answers, and only if the sender's route is out of date.
@@ -138,11 +168,16 @@ pub fn Node.move_shard(edit self, shard: ShardId, to: NodeId) -> List<Effect> {
 }
 
 // Invoices every cycle that has ended, repeats every offer that hasn't been confirmed, and
-// rebalances.
+// drains or rebalances.
 pub fn Node.tick(edit self, now: Duration) -> List<Effect> {
   require now >= 0s
 
-  claim leads((old self).state(), result, Past { layout: @layout, heard: [], now }, @state())
+  claim leads(
+    (old self).state(),
+    result,
+    Past { node: @id, layout: @layout, heard: [], now },
+    @state(),
+  )
 
   claim every at, custody in old @shards {
     is_tended(custody, ShardId(at), @shards[at], result, @layout, now)
@@ -150,7 +185,7 @@ pub fn Node.tick(edit self, now: Duration) -> List<Effect> {
 
   var effects = List<Effect>()
   last_ended = @layout.cycle_at(now) - 1
-  spec past = Past { layout: @layout, heard: [], now }
+  spec past = Past { node: @id, layout: @layout, heard: [], now }
   for at in 0..@shards.size {
     invariant leads((old self).state(), effects, past, @state())
     invariant every later in at..@shards.size { identical(@shards[later], (old @shards)[later]) }
@@ -178,9 +213,9 @@ pub fn Node.tick(edit self, now: Duration) -> List<Effect> {
     effects.append(offer)
   }
 
-  rebalancing = @rebalance(now)
-  proof replay_joined((old self).state(), effects, rebalancing, past)
-  effects + rebalancing
+  moving = if @is_draining() { @ask_for_promises() + @hand_over(now) } else { @rebalance(now) }
+  proof replay_joined((old self).state(), effects, moving, past)
+  effects + moving
 }
 
 // An owner has invoiced every cycle that has ended, and a giver has repeated its offer.
@@ -201,6 +236,24 @@ spec fn is_tended(
   }
 }
 
+fn Node.ask_for_promises(self) -> List<Effect> {
+  @others()
+    .filter(id => not @drain.cleared.has(id))
+    .map(id => Effect.send(:to_node(id, :leaving(@notice))))
+}
+
+fn Node.hand_over(edit self, now: Duration) -> List<Effect> {
+  var effects = List<Effect>()
+  if not @drain.tick(now, others: @layout.nodes - 1) { return effects }
+  for at in 0..@shards.size {
+    if not @owns(ShardId(at)) { continue }
+    receiver = @drain.next_receiver() else break
+    effects.append(@move_shard(ShardId(at), receiver))
+  }
+
+  effects
+}
+
 fn Node.rebalance(edit self, now: Duration) -> List<Effect> {
   claim every at, custody in @shards { identical(custody.ledger, (old @shards)[at].ledger) }
   claim every past: Past {
@@ -209,10 +262,9 @@ fn Node.rebalance(edit self, now: Duration) -> List<Effect> {
 
   match @balancer.tick(now) {
     some(:announce(load)) => {
-      others = List.filled_by(@layout.nodes, id => NodeId(id)).filter(id => id != @id)
-      sends = others.map(id => Effect.send(:to_node(id, :load(load, @notice))))
+      sends = @others().map(id => Effect.send(:to_node(id, :load(load, @notice))))
       prove every past: Past { leads(@state(), sends, past, @state()) } by {
-        replay_loads(@state(), sends, past)
+        replay_notices(@state(), sends, past)
       }
 
       sends

@@ -144,3 +144,85 @@ test "a load shows that its node is back in service, and an older notice doesn't
   expect node.receive(:notice(node_1_leaves)).is_empty()
   expect releases(node.move_shard(ShardId(0), NodeId(1)))
 }
+
+const trio = Layout { nodes: 3, shards: 12, accounts: 2, cycle_length: 1m }
+const node_0_leaves = Notice { number: 3, away: NodeId(0) }
+
+// Three nodes that are draining node 0, which starts with shards 0, 3, 6 and 9.
+fn draining_trio() -> List<Node> {
+  var nodes = [0, 1, 2].map(id => Node(NodeId(id), trio, first_state(NodeId(id), trio), Notice {}))
+  _ = nodes[0].receive(:notice(node_0_leaves))
+  nodes
+}
+
+// Delivers the messages in some effects, and all that they lead to, except to a node that's down.
+fn deliver(edit nodes: List<Node>, effects: [Effect], down: [Int] = []) {
+  for effect in effects {
+    if effect is :send(:to_node(to, message)) and not down.has(Int(to)) {
+      replies = nodes[Int(to)].receive(message)
+      deliver(edit nodes, replies, down)
+    }
+  }
+}
+
+fn tick(edit nodes: List<Node>, id: Int, now: Duration, down: [Int] = []) {
+  effects = nodes[id].tick(now)
+  deliver(edit nodes, effects, down)
+}
+
+fn shard_counts(nodes: [Node]) -> List<Int> {
+  nodes.map(node => node.shards.count(custody => custody.is_owner()))
+}
+
+test "a draining node deals out even its empty shards, and is drained once they're confirmed" {
+  var nodes = draining_trio()
+  tick(edit nodes, 0, 1s)
+  expect shard_counts(nodes) == [4, 4, 4] and not nodes[0].is_drained()
+
+  // The first offers are lost.
+  _ = nodes[0].tick(1.5s)
+  expect shard_counts(nodes) == [0, 4, 4] and not nodes[0].is_drained()
+  tick(edit nodes, 0, 2s)
+  expect shard_counts(nodes) == [0, 6, 6] and nodes[0].is_drained()
+  expect not nodes[1].is_drained()
+}
+
+test "a draining node gives nothing to a node that's down, and waits for it" {
+  var nodes = draining_trio()
+  for now in [1s, 1.5s] { tick(edit nodes, 0, now, down: [2]) }
+  expect shard_counts(nodes) == [4, 4, 4]
+  tick(edit nodes, 0, 2s, down: [2])
+  expect shard_counts(nodes) == [0, 8, 4] and not nodes[0].is_drained()
+  tick(edit nodes, 0, 2.5s)
+  expect nodes[0].is_drained()
+}
+
+test "a draining node waits for a shard that's on its way, and hands that over too" {
+  var nodes = draining_trio()
+  _ = nodes[1].move_shard(ShardId(1), NodeId(0))
+  for now in [1s, 1.5s, 2s] { tick(edit nodes, 0, now) }
+  expect shard_counts(nodes) == [0, 5, 6] and not nodes[0].is_drained()
+
+  tick(edit nodes, 1, 2s)
+  expect nodes[0].owns(ShardId(1))
+  tick(edit nodes, 0, 2.5s)
+  expect shard_counts(nodes) == [0, 6, 6] and nodes[0].is_drained()
+}
+
+test "a promise is saved before it's sent, and one from an earlier drain counts for nothing" {
+  var nodes = draining_trio()
+  promise = Promise { node: NodeId(1), number: 3, is_giving: false }
+  expect nodes[1].receive(:leaving(node_0_leaves))
+    == [:save_notice(node_0_leaves), :send(:to_node(NodeId(0), :promise(promise)))]
+
+  _ = nodes[0].receive(:promise(Promise { ..promise, number: 1 }))
+  for now in [1s, 5s] { expect not releases(nodes[0].tick(now)) }
+}
+
+test "a draining node bills the shards that it still owns, and doesn't rebalance" {
+  var node = busy()
+  _ = node.receive(:notice(node_0_leaves))
+  expect not announces(node.tick(10s)) and not releases(node.tick(10.5s))
+  expect node.receive(:submit(record(100))) is [:save(_, :accept(_)), :send(_)]
+  expect invoiced(node.tick(1m)) == [(0, 0), (2, 0)]
+}

@@ -32,7 +32,7 @@ pub spec fn is_known(packet: Packet, layout: Layout, shard: ShardId, model: Shar
       :submit(record) => record.id != model.watched.id or record == model.watched
       :offer(about, offer) => to == offer.route.owner and (about != shard or model.has_offer(offer))
       :confirm(about, epoch) => about != shard or model.confirmed_epochs.has(epoch)
-      :search(_) | :load(_, _) | :notice(_) => true
+      :search(_) | :load(_, _) | :notice(_) | :leaving(_) | :promise(_) => true
     }
     :to_sender(_, :acknowledge(id)) => id != model.watched.id or model.is_acknowledged
     :to_sender(_, :redirect(_, _) | :found(_, _)) => true
@@ -77,7 +77,7 @@ pub spec fn Witness.follows(self, earlier: Witness, at: Int, issued: [Invoice]) 
 // Node `at` has this disk, and has heard only what was sent to it.
 pub spec fn Witness.knows(self, at: Int, disk: [Custody], past: Past) -> Bool {
   0 <= at < @layout.nodes
-    and past.layout == @layout
+    and (past.node, past.layout) == (NodeId(at), @layout)
     and is_state_of(disk, NodeId(at), @layout)
     and identical(disk[Int(@shard)], @model.nodes[at])
     and every message in past.heard { @was_sent(NodeId(at), message) }
