@@ -18,6 +18,8 @@ pub type Violation =
   | missing_invoice(AccountId, Cycle)
   | two_owners(ShardId)
   | no_owner(ShardId)
+  | stopped_too_soon(NodeId, ShardId)
+  | never_drained(NodeId)
   | never_settled
 
 Violation is Shown {
@@ -36,6 +38,9 @@ Violation is Shown {
       :missing_invoice(account, cycle) => "account {account} has no invoice for cycle {cycle}"
       :two_owners(shard) => "shard {Int(shard)} had two owners at once"
       :no_owner(shard) => "shard {Int(shard)} was left with no owner"
+      :stopped_too_soon(node, shard) =>
+        "node {Int(node)} stopped too soon, before it was done with shard {Int(shard)}"
+      :never_drained(node) => "the drain of node {Int(node)} never ended"
       :never_settled => "the cluster still had work to do, long after the faults had cleared"
     }
   }
@@ -48,11 +53,15 @@ type Tracked {
   is_billed: Bool = false,
 }
 
+data Move { from: NodeId, to: NodeId }
+
 pub type Audit {
   layout: Layout,
   records: Map<RecordId, Tracked> = Map(),
-  next_invoice: List<Cycle>,   // by account
-  owners: List<List<NodeId>>,  // by shard, going by what the nodes have saved
+  next_invoice: List<Cycle>,          // by account
+  owners: List<List<NodeId>>,         // by shard, going by what the nodes have saved
+  moves: Map<ShardId, Move> = Map(),  // those that were released, and not yet adopted
+  stopped: Set<NodeId> = Set(),
   violations: List<Violation> = [],
 }
 
@@ -76,8 +85,13 @@ pub fn Audit.note_effect(edit self, node: NodeId, effect: Effect, now: Duration)
       tracked.due = max(tracked.record.cycle, @next_invoice[tracked.record.account])
     }
     :save(_, :close_cycle(invoices)) => for invoice in invoices { @check_invoice(invoice, now) }
-    :save(shard, :release(_)) => @owners[Int(shard)].retain(owner => owner != node)
+    :save(shard, :release(to)) => {
+      @owners[Int(shard)].retain(owner => owner != node)
+      if @owners[Int(shard)].is_empty() { @moves[shard] = Move { from: node, to } }
+      if @stopped.has(to) { @violations.push(:stopped_too_soon(to, shard)) }
+    }
     :save(shard, :adopt(_)) => {
+      _ = @moves.swap_remove(shard)
       @owners[Int(shard)].push_unique(node)
       if @owners[Int(shard)].size > 1 { @violations.push(:two_owners(shard)) }
     }
@@ -87,6 +101,17 @@ pub fn Audit.note_effect(edit self, node: NodeId, effect: Effect, now: Duration)
     :save(_, :drop_ledger) | :save_notice(_) | :send(_) => {}
   }
 }
+
+// Notes that a node has stopped for maintenance. No shard may wait for it until it's back.
+pub fn Audit.note_stop(edit self, node: NodeId) {
+  @stopped.add(node)
+  for at, owners in @owners {
+    is_moving = @moves.get(ShardId(at)) is some(move) and (move.from == node or move.to == node)
+    if is_moving or owners.has(node) { @violations.push(:stopped_too_soon(node, ShardId(at))) }
+  }
+}
+
+pub fn Audit.note_return(edit self, node: NodeId) { _ = @stopped.swap_remove(node) }
 
 fn Audit.check_invoice(edit self, invoice: Invoice, now: Duration) {
   (account, cycle) = (invoice.account, invoice.cycle)

@@ -99,3 +99,29 @@ test "a shard can't have two owners, or end up with none" {
   moved.note_effect(NodeId(1), :save(shard, :adopt(offer)), 0s)
   expect moved.judge([billing(0, 0)]).is_empty()
 }
+
+test "a node can't stop while it owns a shard, or one is on its way to it or from it" {
+  (shard, node) = (ShardId(0), NodeId(each(0, 1)))
+  route = Route { epoch: 1, owner: NodeId(1) }
+  offer = Offer { giver: NodeId(0), route, ledger: Ledger(Accounts { first: 0, end: 2 }) }
+  stage = each("before", "during", "after")
+
+  var audit = after_arrival()
+  if stage == "before" { audit.note_stop(node) }
+  audit.note_effect(NodeId(0), :save(shard, :release(NodeId(1))), 0s)
+  if stage == "during" { audit.note_stop(node) }
+  audit.note_effect(NodeId(1), :save(shard, :adopt(offer)), 0s)
+  if stage == "after" { audit.note_stop(node) }
+
+  is_in_time = stage == "after" and node == NodeId(0)
+  expect audit.judge([billing(0, 0)])
+    == if is_in_time { [] } else { [:stopped_too_soon(node, shard)] }
+}
+
+test "a node that's back in service may be given a shard" {
+  var audit = after_arrival()
+  audit.note_stop(NodeId(1))
+  audit.note_return(NodeId(1))
+  audit.note_effect(NodeId(0), :save(ShardId(0), :release(NodeId(1))), 0s)
+  expect audit.judge([billing(0, 0)]) == [:no_owner(ShardId(0))]
+}
