@@ -1,4 +1,4 @@
-// The events of a run that explain its invoices: moves, closes and crashes.
+// The events of a run that explain its invoices: moves, closes, crashes and maintenance.
 import ./custody { Change, NodeId }
 import ./layout { ShardId }
 import ./usage { Cycle }
@@ -10,6 +10,9 @@ pub type Event =
   | invoiced(NodeId, ShardId, Cycle)
   | crashed(NodeId, lost_saves: Int)
   | restarted(NodeId)
+  | began_drain(NodeId)
+  | stopped(NodeId)
+  | back_in_service(NodeId)
   | faults_cleared
 
 pub data Entry { time: Duration, event: Event }
@@ -25,7 +28,8 @@ pub fn event_for(node: NodeId, shard: ShardId, change: Change) -> Event? {
   }
 }
 
-// Returns true if the event is about some other shard. A crash may matter to any of them.
+// Returns true if the event is about some other shard. A crash or a drain may matter to any of
+// them.
 pub fn Event.is_about_other(self, wanted: ShardId) -> Bool {
   match self {
     :released(_, shard, _)
@@ -33,6 +37,7 @@ pub fn Event.is_about_other(self, wanted: ShardId) -> Bool {
       | :dropped_ledger(_, shard)
       | :invoiced(_, shard, _) => shard != wanted
     :crashed(_, _) | :restarted(_) | :faults_cleared => false
+    :began_drain(_) | :stopped(_) | :back_in_service(_) => false
   }
 }
 
@@ -46,6 +51,9 @@ pub fn Event.description(self) -> Text {
     :crashed(node, lost) =>
       "node {Int(node)} crashes, and loses {lost.with_noun("unsaved change", "unsaved changes")}"
     :restarted(node) => "node {Int(node)} restarts"
+    :began_drain(node) => "node {Int(node)} begins to drain"
+    :stopped(node) => "node {Int(node)} stops for maintenance"
+    :back_in_service(node) => "node {Int(node)} is back in service"
     :faults_cleared => "no more faults begin"
   }
 }

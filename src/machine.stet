@@ -90,6 +90,11 @@ pub fn Machine.is_serving(self, shard: ShardId) -> Bool { @node is some(node) an
 // It's up, and all that its node has done is saved and sent.
 pub fn Machine.is_idle(self) -> Bool { @is_up() and @queue.is_empty() }
 
+// Its node has decided that it may stop, and all that led to that is saved.
+pub fn Machine.is_drained(self) -> Bool {
+  @node is some(node) and @queue.is_empty() and node.is_drained()
+}
+
 // Lets the node act, unless it's down, and queues its effects. If there are any, it returns the
 // time when `complete` will have finished them all.
 pub fn Machine.run(edit self, take input: Input, now: Duration, edit dice: Dice) -> Duration? {
@@ -184,6 +189,13 @@ pub fn Machine.crash(edit self, now: Duration, edit dice: Dice) -> (List<Effect>
   @queue.clear()
   @node = none
   (done, lost)
+}
+
+// Shuts down for maintenance. Unlike a crash, this loses no save.
+pub fn Machine.stop(edit self) {
+  require @is_drained()
+
+  @node = none
 }
 
 pub fn Machine.restart(edit self) {

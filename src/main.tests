@@ -23,6 +23,8 @@ test "a wrong command line exits with 2, and says why" with scenarios {
     expect is_refused("run --move 0 4 1s", "--move: NODE must be below --nodes")
     expect is_refused("run --crash 4 1s 1s", "--crash: NODE must be below --nodes")
     expect is_refused("run --crash-every 0s", "must be at least 1ms")
+    expect is_refused("run --maintain 4 1s 1s", "--maintain: NODE must be below --nodes")
+    expect is_refused("run --nodes 1 --maintain 0 30s 1m", "--maintain needs at least 2 nodes")
     expect is_refused("nodes", "--at")
     expect is_refused("nodes --at 2400h1ms", "--at") and is_refused("nodes --at 2401h", "2400h")
     expect run_command("--help").stdout.contains("usage")
@@ -41,6 +43,8 @@ const too_large: List<(Text, Text, Text)> = [
   ("--move 0 1 1s --move 0 1 2400h1ms", "--move", "2400h"),
   ("--crash 0 2400h1ms 1s", "--crash", "2400h"),
   ("--crash 0 1s 2400h1s", "--crash", "2400h"),
+  ("--maintain 0 2400h1ms 1s", "--maintain", "2400h"),
+  ("--maintain 0 1s 2400h1ms", "--maintain", "2400h"),
   ("--rate 100001 --cycles 2 --cycle-length 50s", "--rate", "10000000"),
   ("--rate 4000001 --cycles 1 --cycle-length 2.5s", "--rate", "10000000"),
   ("--rate 10000001", "--rate", "10000000"),
@@ -238,6 +242,60 @@ test "nodes shows the disks and the crashes after all that happened by a time" w
 
   with_tool(() => {
     expect run_command("nodes --at {time} {options}") == CommandResult { stdout }
+  })
+}
+
+test "nodes shows a drain, a stop and a rolling restart" with scenarios {
+  (arguments, stdout) = each(
+    (
+      "--at 40s --nodes 2 --shards 6 --accounts 3 --maintain 1 30s 1m",
+      "node 0 serving 0 1 2 3 4 5\nnode 1 stopped\n",
+    ),
+    (
+      "--at 80s --nodes 2 --shards 4 --maintain 1 30s 30s --maintain 0 30s 1m",
+      "node 0 stopped\nnode 1 serving 0 1 2 3\n",
+    ),
+    (
+      "--at 100s --nodes 2 --shards 1 --crash 0 10s 1m --maintain 0 20s 1m",
+      "node 0 stopped\nnode 1 serving 0\n",
+    ),
+    (
+      "--at 60s --nodes 3 --shards 1 --crash 1 5s 20s --move 0 1 10s --crash 0 15s 1m "
+        + "--maintain 1 30s 1m",
+      "node 0 crashed\nnode 1 draining\nnode 2 serving\nmoving 0\n",
+    ),
+  )
+
+  with_tool(() => {
+    expect run_command("nodes --scenario calm {arguments}") == CommandResult { stdout }
+  })
+}
+
+test "a node that crashes while draining carries on, and a crash can lengthen its stop"
+    with scenarios {
+  options = "--scenario calm --maintain 1 1s 2s --crash 1 1.1s 1s --crash 1 4s 4s {tiny}"
+  with_tool(() => {
+    expect run_command("trace {options}").stdout.lines().filter(line => line.contains("s  node 1"))
+      == [
+        "1.000s  node 1 begins to drain",
+        "1.100s  node 1 crashes",
+        "2.100s  node 1 restarts",
+        "2.506s  node 1 invoices cycle 0 of shard 1",
+        "3.003s  node 1 releases shard 1 to node 0",
+        "3.067s  node 1 drops its copy of shard 1",
+        "3.500s  node 1 stops for maintenance",
+        "8.000s  node 1 is back in service",
+      ]
+
+    for (time, line) in [
+      ("1s", "node 1 draining 1"),
+      ("2s", "node 1 crashed 1"),
+      ("2.1s", "node 1 draining 1"),
+      ("7s", "node 1 stopped"),
+      ("8s", "node 1 serving"),
+    ] {
+      expect run_command("nodes --at {time} {options}").stdout.lines()[1] == line
+    }
   })
 }
 

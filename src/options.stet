@@ -4,7 +4,7 @@ import ./custody { NodeId }
 import ./dice { Percent }
 import ./layout { Count, CycleLength, Layout, ShardId }
 import ./network { Weather }
-import ./scenario { PlannedCrash, PlannedMove, Scenario }
+import ./scenario { PlannedCrash, PlannedMaintenance, PlannedMove, Scenario }
 import ./workload { Demand }
 
 // The limits on a run's size. They catch a few zeros too many, which would use up the memory.
@@ -43,7 +43,7 @@ pub table Preset | loss: Percent | repeat: Percent | delay: Percent | crash_ever
 pub type Command =
   | run                // summarize each cycle's invoices, and audit them
   | invoices(Listing)  // list the invoices
-  | trace(Tracing)     // list the moves, closes and crashes in order
+  | trace(Tracing)     // list the moves, closes, crashes and maintenance in order
   | nodes(Viewing)     // show each node's state and shards at some time
   | sweep(Sweeping)    // audit many seeds, and list those that fail
 
@@ -99,6 +99,7 @@ pub data Options {
   max_downtime: Time = 10s,  // the longest that a crashed node stays down
   moves: List<(Index, Index, Time)>,  // also move a shard to a node at this time
   crashes: List<(Index, Time, Time)>,  // also crash a node at this time, for this long
+  maintenance: List<(Index, Time, Time)>,  // drain a node at this time, then stop it for this long
   lying_disks: Bool,  // send messages before saves are done, to see the audit fail
 }
 
@@ -107,7 +108,8 @@ pub Options is cli.Cli {
   command as "COMMAND",
   scenario as "--scenario",
   moves as "--move SHARD NODE TIME",
-  crashes as "--crash NODE TIME DOWNTIME"
+  crashes as "--crash NODE TIME DOWNTIME",
+  maintenance as "--maintain NODE TIME DOWNTIME"
 }
 
 pub fn Options.to_scenario(self) -> Scenario {
@@ -137,6 +139,11 @@ pub fn Options.to_scenario(self) -> Scenario {
       time,
     }),
     crashes: @crashes.map(((node, time, downtime)) => PlannedCrash {
+      node: NodeId(node),
+      time,
+      downtime,
+    }),
+    maintenance: @maintenance.map(((node, time, downtime)) => PlannedMaintenance {
       node: NodeId(node),
       time,
       downtime,
@@ -171,5 +178,13 @@ pub fn Options.mistake(self) -> LogLine? {
   if @moves.any(move => move.0 >= @shards) { return "--move: SHARD must be below --shards" }
   if @moves.any(move => move.1 >= @nodes) { return "--move: NODE must be below --nodes" }
   if @crashes.any(crash => crash.0 >= @nodes) { return "--crash: NODE must be below --nodes" }
+  if @maintenance.any(planned => planned.0 >= @nodes) {
+    return "--maintain: NODE must be below --nodes"
+  }
+
+  if not @maintenance.is_empty() and @nodes == 1 {
+    return "--maintain needs at least 2 nodes, so that one can take the other's shards"
+  }
+
   none
 }

@@ -31,7 +31,7 @@ test "every option reaches the scenario as it was given" {
     "run --seed 4000000000 --nodes 501 --shards 502 --accounts 503 --senders 504 --cycles 505",
     "--cycle-length 720h --rate 506 --hot 91 --loss 92 --repeat 93 --delay 94 --max-delay 95h",
     "--crash-every 96h --max-downtime 97h --move 7 8 9h --move 1 2 3s --crash 4 5h 6h",
-    "--lying-disks",
+    "--lying-disks --maintain 10 11h 12h --maintain 0 1s 0s",
   ]
 
   expect scenario_for(arguments.join(" ")) == Scenario {
@@ -48,6 +48,10 @@ test "every option reaches the scenario as it was given" {
       PlannedMove { shard: ShardId(1), to: NodeId(2), time: 3s },
     ],
     crashes: [PlannedCrash { node: NodeId(4), time: 5h, downtime: 6h }],
+    maintenance: [
+      PlannedMaintenance { node: NodeId(10), time: 11h, downtime: 12h },
+      PlannedMaintenance { node: NodeId(0), time: 1s, downtime: 0s },
+    ],
     has_lying_disks: true,
   }
 }
@@ -61,7 +65,7 @@ test "each limit on a run's size is itself allowed" {
     "run --nodes 1000 --shards 100000 --senders 100000",
     "run --cycle-length 2400h --cycles 1 --rate 1",
     "run --max-delay 2400h --crash-every 2400h --max-downtime 2400h",
-    "run --move 0 1 2400h --crash 0 2400h 2400h",
+    "run --move 0 1 2400h --crash 0 2400h 2400h --maintain 3 2400h 2400h",
     "run --rate 100000 --cycles 2 --cycle-length 50s",
     "run --rate 4000000 --cycles 1 --cycle-length 2.5s",
     "run --rate 10000000 --cycles 1 --cycle-length 1s",

@@ -6,6 +6,7 @@ import ./workload { Demand }
 
 pub data PlannedMove { shard: ShardId, to: NodeId, time: Duration }
 pub data PlannedCrash { node: NodeId, time: Duration, downtime: Duration }
+pub data PlannedMaintenance { node: NodeId, time: Duration, downtime: Duration }
 
 pub data Scenario {
   seed: Int,
@@ -18,6 +19,7 @@ pub data Scenario {
   straddles: Bool = false,  // whether a move and a crash are aimed at each cycle's close
   moves: List<PlannedMove> = [],
   crashes: List<PlannedCrash> = [],
+  maintenance: List<PlannedMaintenance> = [],
 
   // A lying disk says that a save is done before it is, so messages don't wait for it. No protocol
   // can survive that, so it's a way to see the audit fail.
@@ -32,5 +34,6 @@ pub fn Scenario.faults_end(self) -> Duration {
   var end = @usage_end() + 1s
   for move in @moves { end = max(end, move.time) }
   for crash in @crashes { end = max(end, crash.time) }
+  for planned in @maintenance { end = max(end, planned.time) }
   end
 }

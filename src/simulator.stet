@@ -10,7 +10,8 @@ import ./machine { Input, Issued, Machine }
 import ./messages { Packet, ToNode }
 import ./network { Network, Traffic }
 import ./node { Effect }
-import ./scenario { Scenario }
+import ./notice { Notice }
+import ./scenario { PlannedMaintenance, Scenario }
 import ./sender { Sender }
 import ./usage { Cycle }
 import ./workload { Usage, Workload }
@@ -51,6 +52,7 @@ type Happening =
   | effects_ready(NodeId)
   | move(ShardId, to: NodeId)
   | planned_crash(NodeId, downtime: Duration)
+  | maintenance_due(PlannedMaintenance)
   | restart(NodeId)
   | random_crash
   | straddle(Cycle)
@@ -68,8 +70,12 @@ type Simulation {
   disk_dice: Dice,
   crash_dice: Dice,
   down_until: List<Duration>,  // by node
-  quiet_at: Duration,  // when the last crash, delay and wait of a planned move are over
+  quiet_at: Duration,  // when the last crash, stop, delay and wait of a move or drain are over
   waiting_moves: List<Deque<NodeId>>,  // by shard, the planned moves that are due, in order
+  due_maintenance: Deque<PlannedMaintenance> = Deque(),  // in order, until its node stops
+  notice: Notice = Notice {},  // the latest, which says who's in maintenance
+  own_notices: List<Notice>,  // by node, the latest that was about it
+  stopped: NodeId? = none,
   audit: Audit,
   history: List<Entry> = [],
   counts: Counts = Counts {},
@@ -83,7 +89,7 @@ pub fn run(scenario: Scenario) -> Outcome uses nothing {
     simulation.now = time
     if happening is :tick and time > simulation.quiet_at {
       if simulation.is_settled() { return simulation.finish([]) }
-      if time > simulation.deadline() { return simulation.finish([:never_settled]) }
+      if time > simulation.deadline() { return simulation.finish(simulation.unfinished_work()) }
     }
 
     simulation.perform(happening)
@@ -103,6 +109,7 @@ fn Simulation.new(scenario: Scenario) -> Simulation {
     down_until: List.filled(layout.nodes, 0s),
     quiet_at: scenario.faults_end() + scenario.weather.longest_trip(),
     waiting_moves: List.filled(layout.shards, Deque<NodeId>()),
+    own_notices: List.filled(layout.nodes, Notice {}),
     audit: Audit(layout),
   }
 
@@ -110,6 +117,10 @@ fn Simulation.new(scenario: Scenario) -> Simulation {
   simulation.schedule_usage()
   simulation.schedule_random_crash()
   simulation.schedule_straddle(0)
+  for planned in scenario.maintenance {
+    simulation.agenda.add(planned.time, :maintenance_due(planned))
+  }
+
   for move in scenario.moves { simulation.agenda.add(move.time, :move(move.shard, move.to)) }
   for crash in scenario.crashes {
     simulation.agenda.add(crash.time, :planned_crash(crash.node, crash.downtime))
@@ -129,6 +140,10 @@ fn Simulation.perform(edit self, take happening: Happening) {
     :effects_ready(id) => @carry_out(id, @machines[Int(id)].complete(now))
     :move(shard, to) => @move(shard, to)
     :planned_crash(id, downtime) => @crash(id, downtime)
+    :maintenance_due(planned) => {
+      @due_maintenance.push_back(planned)
+      @begin_next_drain()
+    }
     :restart(id) => @restart(id)
     :random_crash => @random_crash()
     :straddle(cycle) => @straddle(cycle)
@@ -142,6 +157,7 @@ fn Simulation.perform(edit self, take happening: Happening) {
 
 fn Simulation.tick(edit self) {
   now = @now
+  @stop_if_drained()
   for id in 0..@machines.size { @on_node(NodeId(id), :tick) }
   for id in 0..@senders.size { @send_all(@senders[id].tick(now)) }
   @agenda.add(now + tick_interval, :tick)
@@ -219,6 +235,10 @@ fn Simulation.start_waiting_moves(edit self, shard: ShardId) {
   }
 }
 
+fn Simulation.start_all_waiting_moves(edit self) {
+  for at in 0..@waiting_moves.size { @start_waiting_moves(ShardId(at)) }
+}
+
 fn Simulation.running_owner(self, shard: ShardId) -> NodeId? {
   NodeId(try @machines.find_where(machine => machine.is_serving(shard)))
 }
@@ -226,10 +246,7 @@ fn Simulation.running_owner(self, shard: ShardId) -> NodeId? {
 // A node that's already down stays so until both crashes are over. Only a planned crash may do that
 // to it, since any other would keep it down for more than the longest downtime.
 fn Simulation.crash(edit self, id: NodeId, downtime: Duration) {
-  back_at = @now + downtime
-  @down_until[Int(id)] = max(@down_until[Int(id)], back_at)
-  @quiet_at = max(@quiet_at, back_at)
-  @agenda.add(back_at, :restart(id))
+  @keep_down(id, downtime)
   if not @machines[Int(id)].is_up() { return }
 
   (kept, lost_saves) = @machines[Int(id)].crash(@now, edit @disk_dice)
@@ -238,11 +255,64 @@ fn Simulation.crash(edit self, id: NodeId, downtime: Duration) {
   @counts.crashes += 1
 }
 
+fn Simulation.keep_down(edit self, id: NodeId, downtime: Duration) {
+  back_at = @now + downtime
+  @down_until[Int(id)] = max(@down_until[Int(id)], back_at)
+  @quiet_at = max(@quiet_at, back_at)
+  @agenda.add(back_at, :restart(id))
+}
+
 fn Simulation.restart(edit self, id: NodeId) {
   if @machines[Int(id)].is_up() or @now < @down_until[Int(id)] { return }
   @machines[Int(id)].restart()
+  if @stopped == id {
+    @return_to_service(id)
+    return
+  }
+
+  // The crash may have lost the node's notice before it was saved.
   @note(:restarted(id))
-  for at in 0..@waiting_moves.size { @start_waiting_moves(ShardId(at)) }
+  @on_node(id, :message(:notice(@own_notices[Int(id)])))
+  @begin_next_drain()
+  @start_all_waiting_moves()
+}
+
+fn Simulation.begin_next_drain(edit self) {
+  next = @due_maintenance.first() else return
+  id = next.node
+  if @notice.away is not none or not @machines[Int(id)].is_up() { return }
+
+  @note(:began_drain(id))
+  @give_notice(id, away: id)
+  @quiet_at = max(@quiet_at, @now)
+}
+
+// Only the node that a notice is about is told. The others have to hear of it over the network.
+fn Simulation.give_notice(edit self, id: NodeId, away: NodeId?) {
+  @notice = Notice { number: @notice.number + 1, away }
+  @own_notices[Int(id)] = @notice
+  @on_node(id, :message(:notice(@notice)))
+}
+
+fn Simulation.stop_if_drained(edit self) {
+  id = @notice.away else return
+  if not @machines[Int(id)].is_drained() { return }
+
+  planned = @due_maintenance.pop_front() else panic("a node drained without a plan")
+  @machines[Int(id)].stop()
+  @stopped = id
+  @keep_down(id, planned.downtime)
+  @audit.note_stop(id)
+  @note(:stopped(id))
+}
+
+fn Simulation.return_to_service(edit self, id: NodeId) {
+  @stopped = none
+  @audit.note_return(id)
+  @note(:back_in_service(id))
+  @give_notice(id, away: none)
+  @start_all_waiting_moves()
+  @begin_next_drain()
 }
 
 fn Simulation.schedule_random_crash(edit self) {
@@ -303,6 +373,7 @@ fn Simulation.straddle(edit self, cycle: Cycle) {
 fn Simulation.is_settled(self) -> Bool {
   cycle = @scenario.layout.cycle_at(@now)
   @waiting_moves.all(moves => moves.is_empty())
+    and @due_maintenance.is_empty()
     and @senders.all(sender => sender.is_idle())
     and @machines.all(machine => {
       machine.is_idle() and machine.saved.all(custody => has_no_work(custody, cycle))
@@ -319,6 +390,10 @@ fn has_no_work(custody: Custody, cycle: Cycle) -> Bool {
 fn Simulation.deadline(self) -> Duration {
   layout = @scenario.layout
   @quiet_at + 1m + 1s * layout.nodes + layout.cycle_length * 2
+}
+
+fn Simulation.unfinished_work(self) -> List<Violation> {
+  if @notice.away is some(id) { [:never_drained(id), :never_settled] } else { [:never_settled] }
 }
 
 fn Simulation.finish(self, troubles: [Violation]) -> Outcome {

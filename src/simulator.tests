@@ -620,3 +620,23 @@ test "after 15s of clear weather, a running owner has every record that was made
     }
   }
 }
+
+fn maintain(node: Int, time: Duration, downtime: Duration) -> PlannedMaintenance {
+  PlannedMaintenance { node: NodeId(node), time, downtime }
+}
+
+test "faults go on until a maintenance is due, and the run until it's over" {
+  scenario = Scenario { ..small(1), maintenance: [maintain(0, 20s, 10m), maintain(1, 1s, 10m)] }
+  outcome = run(scenario)
+  expect_sound(scenario, outcome)
+  expect outcome.history.has(Entry { time: 20s, event: :faults_cleared })
+  expect outcome.history.count(entry => entry.event is :back_in_service(_)) == 2
+  expect outcome.counts.crashes == 0 and outcome.ended_at > 20m
+}
+
+// The command line refuses a lone node, since it has nobody to give its shards to.
+test "a drain that never ends fails the audit" {
+  layout = Layout { ..small(1).layout, nodes: 1 }
+  outcome = run(Scenario { ..small(1), layout, maintenance: [maintain(0, 1s, 1s)] })
+  expect outcome.violations == [:never_drained(NodeId(0)), :never_settled]
+}

@@ -2,16 +2,17 @@
 import ./history { Entry }
 import ./layout { Layout, ShardId }
 
-type State = serving | crashed
+type Duty = serving | draining | stopped
 
-type NodeView { state: State = :serving, shards: Set<ShardId> = Set() }
+type NodeView { duty: Duty = :serving, is_crashed: Bool = false, shards: Set<ShardId> = Set() }
 
 // Lists each node's state and shards after all that happened by `time`, and then any shards that
 // have no owner.
 pub fn text(layout: Layout, history: [Entry], time: Duration) -> Text {
   var output = "", owned = Set<ShardId>()
   for id, node in nodes_at(layout, history, time) {
-    output.add(line("node {id} {node.state.name}", node.shards.keys()))
+    state = if node.is_crashed { "crashed" } else { node.duty.name }
+    output.add(line("node {id} {state}", node.shards.keys()))
     owned.add_all(node.shards)
   }
 
@@ -36,8 +37,11 @@ fn nodes_at(layout: Layout, history: [Entry], time: Duration) -> List<NodeView> 
     match entry.event {
       :released(id, shard, _) => _ = nodes[Int(id)].shards.swap_remove(shard)
       :adopted(id, shard, _) => nodes[Int(id)].shards.add(shard)
-      :crashed(id, _) => nodes[Int(id)].state = :crashed
-      :restarted(id) => nodes[Int(id)].state = :serving
+      :crashed(id, _) => nodes[Int(id)].is_crashed = true
+      :restarted(id) => nodes[Int(id)].is_crashed = false
+      :began_drain(id) => nodes[Int(id)].duty = :draining
+      :stopped(id) => nodes[Int(id)].duty = :stopped
+      :back_in_service(id) => nodes[Int(id)].duty = :serving
       :dropped_ledger(_, _) | :invoiced(_, _, _) | :faults_cleared => {}
     }
   }
