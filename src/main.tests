@@ -271,6 +271,16 @@ test "nodes shows a drain, a stop and a rolling restart" with scenarios {
   })
 }
 
+test "a move to a node in maintenance waits until it's back in service" with scenarios {
+  options = "--scenario calm --nodes 2 --shards 1 --cycles 1 --maintain 1 10s 2m --move 0 1 20s"
+  with_tool(() => {
+    expect run_command("nodes --at 100s {options}")
+      == CommandResult { stdout: "node 0 serving 0\nnode 1 stopped\n" }
+    expect run_command("nodes --at 1h {options}")
+      == CommandResult { stdout: "node 0 serving\nnode 1 serving 0\n" }
+  })
+}
+
 test "a node that crashes while draining carries on, and a crash can lengthen its stop"
     with scenarios {
   options = "--scenario calm --maintain 1 1s 2s --crash 1 1.1s 1s --crash 1 4s 4s {tiny}"

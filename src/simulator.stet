@@ -226,13 +226,21 @@ fn Simulation.move(edit self, shard: ShardId, to: NodeId) {
   @start_waiting_moves(shard)
 }
 
-// Planned moves wait until a running node owns their shard, which takes an offer or a restart.
+// Planned moves wait until a running node owns their shard and neither end is in maintenance, which
+// takes an offer or a restart. A draining node chooses its own receivers.
 fn Simulation.start_waiting_moves(edit self, shard: ShardId) {
   while @waiting_moves[Int(shard)].first() is some(to) and @running_owner(shard) is some(owner) {
+    if @notice.away == owner or @notice.away == to { return }
     _ = @waiting_moves[Int(shard)].pop_front()
-    @on_node(owner, :move(shard, to))
+    @order_move(owner, shard, to)
     @quiet_at = max(@quiet_at, @now)
   }
+}
+
+// The owner may not have heard yet that the receiver is back in service, so the order says so.
+fn Simulation.order_move(edit self, owner: NodeId, shard: ShardId, to: NodeId) {
+  @on_node(owner, :message(:notice(@own_notices[Int(to)])))
+  @on_node(owner, :move(shard, to))
 }
 
 fn Simulation.start_all_waiting_moves(edit self) {
@@ -352,22 +360,23 @@ fn Simulation.straddle(edit self, cycle: Cycle) {
   movable = occupied.filter_map(shard => (shard, try @running_owner(shard)))
   if movable.is_empty() { return }
 
-  // A lone node has nowhere to move a shard, so it only crashes.
+  // A node that has nowhere to move a shard only crashes.
   (shard, giver) = movable[@crash_dice.below(movable.size)]
-  others = @machines.size - 1
-  receiver = if others == 0 {
-    giver
-  } else {
-    NodeId((Int(giver) + 1 + @crash_dice.below(others)) % @machines.size)
-  }
-
-  @on_node(giver, :move(shard, receiver))
+  receivers = @straddle_receivers(giver)
+  receiver = if receivers.is_empty() { giver } else { receivers[@crash_dice.below(receivers.size)] }
+  @order_move(giver, shard, receiver)
 
   choices: List<List<NodeId>> = [[giver], [receiver], [giver, receiver]]
   for victim in choices[@crash_dice.below(choices.size)] {
     time = @now + @crash_dice.time_between(0s, move_time)
     @agenda.add(time, :straddle_crash(victim, @random_downtime()))
   }
+}
+
+// A node in maintenance isn't given a shard, and doesn't give one to a node that's down.
+fn Simulation.straddle_receivers(self, giver: NodeId) -> List<NodeId> {
+  others = List.filled_by(@machines.size - 1, at => NodeId((Int(giver) + 1 + at) % @machines.size))
+  others.filter(id => @notice.away != id and (@notice.away != giver or @machines[Int(id)].is_up()))
 }
 
 fn Simulation.is_settled(self) -> Bool {

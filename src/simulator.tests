@@ -640,3 +640,58 @@ test "a drain that never ends fails the audit" {
   outcome = run(Scenario { ..small(1), layout, maintenance: [maintain(0, 1s, 1s)] })
   expect outcome.violations == [:never_drained(NodeId(0)), :never_settled]
 }
+
+test "a move waits for a maintenance at the same time, but not for the one after, and keeps its order" {
+  scenario = Scenario {
+    ..small(1),
+    maintenance: [maintain(1, 1s, 5s), maintain(1, 1s, 5s)],
+    moves: [1, 2].map(to => PlannedMove { shard: ShardId(0), to: NodeId(to), time: 1s }),
+  }
+
+  outcome = run(scenario)
+  expect_sound(scenario, outcome)
+  back = outcome.history.first_where(entry => entry.event is :back_in_service(_)) else panic("away")
+  expect outcome.history.any(entry => {
+    entry.event == :released(NodeId(0), ShardId(0), NodeId(1))
+      and back.time < entry.time <= back.time + 30ms
+  })
+
+  expect outcome.history.last_where(entry => entry.event is :adopted(_, ShardId(0), _))?.event
+    is some(:adopted(NodeId(2), _, _))
+}
+
+test "a move from a draining node to one that's down starts from the shard's next owner" {
+  scenario = Scenario {
+    ..small(1),
+    crashes: [PlannedCrash { node: NodeId(2), time: 0.5s, downtime: 10s }],
+    maintenance: [maintain(0, 1s, 1s)],
+    moves: [PlannedMove { shard: ShardId(0), to: NodeId(2), time: 1.1s }],
+  }
+
+  outcome = run(scenario)
+  expect_sound(scenario, outcome)
+  expect receivers_of(ShardId(0), outcome) == [NodeId(1), NodeId(2)]
+}
+
+test "a straddle only crashes the owner while the other node is in maintenance" (seed: Int) {
+  scenario = Scenario {
+    ..small(seed),
+    layout: Layout { ..small(seed).layout, nodes: 2, shards: 1 },
+    straddles: true,
+    max_downtime: 1s,
+    maintenance: [maintain(1, 0s, 1m)],
+  }
+
+  outcome = run(scenario)
+  expect_sound(scenario, outcome)
+  expect outcome.counts.moves == 0 and outcome.counts.crashes >= 2
+  expect crashes_in(outcome).all(((_, node)) => node == NodeId(0))
+}
+
+test "a straddle's receiver isn't in maintenance, nor down if the giver is draining" {
+  var simulation = Simulation(Scenario { ..small(1), layout: Layout { ..sparse, nodes: 4 } })
+  simulation.crash(NodeId(3), 1m)
+  simulation.perform(:maintenance_due(maintain(1, 0s, 1s)))
+  expect simulation.straddle_receivers(NodeId(0)) == [NodeId(2), NodeId(3)]
+  expect simulation.straddle_receivers(NodeId(1)) == [NodeId(2), NodeId(0)]
+}
