@@ -28,6 +28,30 @@ pub fn event_for(node: NodeId, shard: ShardId, change: Change) -> Event? {
   }
 }
 
+pub data DrainSummary {
+  node: NodeId,
+  began_at: Duration,
+  stopped_at: Duration? = none,
+  shards_released: Int = 0,
+}
+
+// Returns each drain that began, in order.
+pub fn drains_in(history: [Entry]) -> List<DrainSummary> {
+  var drains = List<DrainSummary>()
+  for entry in history {
+    if entry.event is :began_drain(node) {
+      drains.push(DrainSummary { node, began_at: entry.time })
+    }
+
+    edit drain = drains.last() else continue
+    if drain.stopped_at is not none { continue }
+    if entry.event is :released(node, _, _) and node == drain.node { drain.shards_released += 1 }
+    if entry.event is :stopped(_) { drain.stopped_at = entry.time }
+  }
+
+  drains
+}
+
 // Returns true if the event is about some other shard. A crash or a drain may matter to any of
 // them.
 pub fn Event.is_about_other(self, wanted: ShardId) -> Bool {

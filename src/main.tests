@@ -271,6 +271,19 @@ test "nodes shows a drain, a stop and a rolling restart" with scenarios {
   })
 }
 
+test "run has a line for each maintenance, and doesn't count a stop as a crash" with scenarios {
+  with_tool(() => {
+    summary = run_command("run --scenario calm --maintain 1 1s 2s --maintain 0 1s 0s {tiny}").stdout
+    expect summary.ends_with("""
+      cluster   3 moves, 0 crashes, ended at 6.5s
+      drain     node 1 began at 1s, took 1s, handed over 1 shard
+      drain     node 0 began at 4s, took 1s, handed over 2 shards
+      audit     passed
+
+      """)
+  })
+}
+
 test "a move to a node in maintenance waits until it's back in service" with scenarios {
   options = "--scenario calm --nodes 2 --shards 1 --cycles 1 --maintain 1 10s 2m --move 0 1 20s"
   with_tool(() => {

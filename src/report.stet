@@ -1,5 +1,6 @@
 // Words the outcome of a run.
 import unicode
+import ./history { DrainSummary, drains_in }
 import ./layout { ShardId }
 import ./listing { seconds }
 import ./simulator { Outcome }
@@ -15,14 +16,21 @@ pub fn summary(outcome: Outcome) -> Text {
   }
 
   (counts, traffic) = (outcome.counts, outcome.traffic)
+  drains = drains_in(outcome.history).map(drain => drain_line(drain)).join("")
   """
     {unicode.format_table(rows, [:right; 6])}
     usage     {counts.records} records, {counts.redirects} redirects from nodes that weren't the owner
     messages  {traffic.sent} sent, {traffic.lost} lost, {traffic.repeated} repeated, {traffic.delayed} delayed
     cluster   {counts.moves.with_noun("move", "moves")}, {counts.crashes.with_noun("crash", "crashes")}, ended at {outcome.ended_at}
-    audit     {verdict(outcome)}
+    {drains}audit     {verdict(outcome)}
 
     """
+}
+
+fn drain_line(drain: DrainSummary) -> Text {
+  length = drain.stopped_at.map(time => "took {time - drain.began_at}") else "never ended"
+  shards = drain.shards_released.with_noun("shard", "shards")
+  "drain     node {Int(drain.node)} began at {drain.began_at}, {length}, handed over {shards}\n"
 }
 
 pub fn verdict(outcome: Outcome) -> Text {
