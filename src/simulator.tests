@@ -695,3 +695,161 @@ test "a straddle's receiver isn't in maintenance, nor down if the giver is drain
   expect simulation.straddle_receivers(NodeId(0)) == [NodeId(2), NodeId(3)]
   expect simulation.straddle_receivers(NodeId(1)) == [NodeId(2), NodeId(0)]
 }
+
+// Checks the rules of maintenance against a run's history, without the audit's help.
+fn expect_orderly(scenario: Scenario, outcome: Outcome) {
+  layout = scenario.layout
+  var turns = scenario.maintenance.sorted_by(planned => planned.time)
+  var away: NodeId? = none, began_at = 0s, stopped_at: Duration? = none, free_at = 0s
+  var down_since = Map<NodeId, Duration>(), up_since = List.filled(layout.nodes, 0s)
+
+  // A shard needs its owner, or both ends of its move.
+  var needs = List.filled_by(layout.shards, at => List.filled(1, layout.first_owner(ShardId(at))))
+  for entry in outcome.history {
+    match entry.event {
+      :began_drain(node) => {
+        expect away is none and node == turns[0].node and not down_since.has(node)
+        expect entry.time == max(turns[0].time, max(free_at, up_since[Int(node)]))
+        away = node
+        began_at = entry.time
+      }
+      :stopped(node) => {
+        expect away == node and not down_since.has(node)
+        stopped_at = entry.time
+      }
+      :back_in_service(node) => {
+        due = (stopped_at.take() else panic("it never stopped")) + turns.remove(0).downtime
+        ends = scenario.crashes
+          .filter(crash => crash.node == node and crash.time <= entry.time)
+          .map(crash => crash.time + crash.downtime)
+        expect away.take() == node and entry.time == (ends + [due]).max()
+        free_at = entry.time
+      }
+      :released(giver, shard, to) => {
+        needs[Int(shard)] = [giver, to]
+
+        // A move that began before the drain may take 30ms more to be saved.
+        if away == giver and entry.time > began_at + 30ms and down_since.get(to) is some(since) {
+          expect since >= began_at
+        }
+      }
+      :adopted(node, shard, _) => needs[Int(shard)] = [node]
+      :crashed(node, _) => down_since[node] = entry.time
+      :restarted(node) => {
+        expect down_since.swap_remove(node) is not none
+        up_since[Int(node)] = entry.time
+      }
+      :dropped_ledger(_, _) | :invoiced(_, _, _) | :faults_cleared => {}
+    }
+
+    if away is some(node) and stopped_at is not none {
+      expect needs.all(nodes => not nodes.has(node))
+    }
+  }
+
+  expect turns.is_empty()
+}
+
+fn maintenance_for(nodes: Int, plans: [(u8, Tenths, Tenths)]) -> List<PlannedMaintenance> {
+  plans.map(((node, time, downtime)) => maintain(Int(node) % nodes, 100ms * time, 100ms * downtime))
+}
+
+fn planned_moves(layout: Layout, moves: [(u8, u8, Tenths)]) -> List<PlannedMove> {
+  moves.map(((shard, to, time)) => PlannedMove {
+    shard: ShardId(Int(shard) % layout.shards),
+    to: NodeId(Int(to) % layout.nodes),
+    time: 100ms * time,
+  })
+}
+
+test "the rules hold through any maintenance, with every fault at once" (
+  seed: Int,
+  shards: Few,
+  faults: Faults,
+  plans: List<(u8, Tenths, Tenths)>,
+  moves: List<(u8, u8, Tenths)>,
+  crashes: List<(u8, Tenths, Tenths)>,
+) {
+  Faults { loss, repeat, delay, .. } = faults
+  layout = Layout { ..small(seed).layout, shards, accounts: 3 }
+  scenario = Scenario {
+    ..small(seed),
+    layout,
+    cycles: 6,
+    weather: Weather { loss, repeat, delay, max_delay: 100ms * faults.max_delay },
+    crash_every: 50ms + 100ms * faults.crash_every,
+    max_downtime: 100ms * faults.max_downtime,
+    straddles: true,
+    moves: planned_moves(layout, moves),
+    crashes: planned_crashes(crashes),
+    maintenance: maintenance_for(3, plans),
+  }
+
+  outcome = run(scenario)
+  expect_sound(scenario, outcome)
+  expect_orderly(scenario, outcome)
+}
+
+test "in clear weather, a drain ends within 5s and gives no node more than an even share" (
+  seed: Int,
+  others: Few,
+  shards: Few,
+  repeat: Percent,
+  plans: List<(u8, Tenths, Tenths)>,
+  moves: List<(u8, u8, Tenths)>,
+) {
+  layout = Layout { ..small(seed).layout, nodes: others + 1, shards: shards * shards }
+  scenario = Scenario {
+    ..small(seed),
+    layout,
+    cycles: 6,
+    demand: Demand { senders: 2, rate: 20, hot_share: 90 },
+    weather: Weather { repeat },
+    moves: planned_moves(layout, moves),
+    maintenance: maintenance_for(layout.nodes, plans),
+  }
+
+  outcome = run(scenario)
+  expect_sound(scenario, outcome)
+  expect_orderly(scenario, outcome)
+  for drain in history.drains_in(outcome.history) {
+    stopped_at = drain.stopped_at else panic("the drain never ended")
+    expect stopped_at - drain.began_at <= 5s
+
+    // This leaves out a planned move that had begun before the drain, but wasn't saved yet.
+    receivers = outcome.history.filter_map(entry => {
+      :released(giver, _, to) = entry.event else return none
+      is_during = drain.began_at + 30ms < entry.time <= stopped_at
+      if giver == drain.node and is_during { to } else { none }
+    })
+
+    share = receivers.size.ceil_div(others)
+    expect receivers.all(node => receivers.count(each => each == node) <= share)
+  }
+}
+
+test "customers don't notice a long maintenance" {
+  scenario = Scenario {
+    seed: each(1..=3),
+    layout: Layout { nodes: 4, shards: 16, accounts: 48, cycle_length: 1m },
+    cycles: 4,
+    demand: Demand { senders: 3, rate: 40, hot_share: 50 },
+    maintenance: [maintain(1, 30s, 10m)],
+  }
+
+  outcome = run(scenario)
+  expect_sound(scenario, outcome)
+  expect outcome.invoices.all(issued => issued.time <= 1m * (issued.invoice.cycle + 1) + 1s)
+  expect outcome.invoices.sum(issued => issued.invoice.late_count()) < 10
+}
+
+test "rebalancing gives shards to a node that's back in service" {
+  scenario = Scenario {
+    ..small(1),
+    layout: Layout { nodes: 2, shards: 6, accounts: 6, cycle_length: 30s },
+    cycles: 1,
+    maintenance: [maintain(1, 1s, 1s)],
+  }
+
+  expect run(scenario).history.any(entry => entry.event is :adopted(NodeId(1), _, _))
+}

@@ -19,3 +19,13 @@ test "$(awk '{ records += $2 } END { print NR, records }' storm.billed)" = "1000
 # Each account has one invoice for each of the four cycles, and one more for the late records.
 awk 'NR > 1 && ($1 != int((NR - 2) / 5) || $2 != (NR - 2) % 5) { exit 1 }' storm
 test "$(wc -l < storm)" -eq 50001
+
+# The same holds through a rolling restart of every node, which goes on long after the usage.
+"$PROGRAM" invoices --scenario storm $size $(seq -f '--maintain %g 30s 5s' 0 31) > rolling
+billed rolling > rolling.billed
+cmp rolling.billed calm.billed
+
+# A node hands over the most shards that it can have.
+"$PROGRAM" nodes --at 7s --scenario calm --nodes 2 --shards 100000 --cycles 1 --cycle-length 2s \
+  --maintain 1 1.9s 6s > drained
+test "$(awk '{ print $3, NF - 3 }' drained | tr '\n' ' ')" = "serving 100000 stopped 0 "

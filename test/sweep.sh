@@ -13,3 +13,12 @@ done
 # Short cycles, so that downtimes and delays span several closes, and shards go back and forth.
 "$PROGRAM" sweep --runs 300 --nodes 3 --shards 2 --accounts 5 --cycles 30 --cycle-length 1s \
   --rate 20 --crash-every 2s --max-downtime 2s --loss 30 --repeat 50 --delay 40
+
+# A rolling restart that begins at a close, in the storm.
+"$PROGRAM" sweep --runs 30 --maintain 0 59.9s 20s --maintain 1 59.9s 20s --maintain 2 59.9s 20s \
+  --maintain 3 59.9s 20s --maintain 0 200s 0s
+
+# Short stops, so that messages from one drain are still arriving during the next.
+"$PROGRAM" sweep --runs 300 --nodes 3 --shards 5 --accounts 3 --cycles 60 --cycle-length 1s \
+  --rate 20 --crash-every 2s --max-downtime 1s --loss 20 --repeat 50 --delay 40 --max-delay 20s \
+  $(for node in 0 0 1 0 2 2 1 0; do echo --maintain $node 1s 1s; done)
