@@ -235,10 +235,11 @@ fn Machine.complete_first(edit self) -> Effect {
   claim @clock == old @clock and @has_done([result], old self)
 
   spec past = @past()
+  spec disk = @disk()
   spec effects = effects_in(@queue)
   Queued { effect, .. } = @queue.pop_front() else panic("nothing is queued")
   prove identical(effects, [effect] + effects_in(@queue))
-  proof replay_joined(@disk(), [effect], effects_in(@queue), past)
+  proof replay_joined(disk, [effect], effects_in(@queue), past)
   if effect is :save(shard, change) {
     @saved[Int(shard)].apply(change)
     if change is :close_cycle(invoices) {

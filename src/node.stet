@@ -197,6 +197,11 @@ pub fn Node.tick(edit self, now: Duration) -> List<Effect> {
 
     // After a long crash or move, a shard may be several cycles behind.
     loop {
+      invariant leads((old self).state(), effects, past, @state())
+      invariant every later in at + 1..@shards.size {
+        identical(@shards[later], (old @shards)[later])
+      }
+
       invariant every done in 0..at {
         is_tended((old @shards)[done], ShardId(done), @shards[done], effects, @layout, now)
       }
@@ -210,10 +215,11 @@ pub fn Node.tick(edit self, now: Duration) -> List<Effect> {
     }
 
     offer = @handle(ShardId(at), :offer_due)
+    proof replay_joined((old self).state(), effects, offer, past)
     effects.append(offer)
   }
 
-  moving = if @is_draining() { @ask_for_promises() + @hand_over(now) } else { @rebalance(now) }
+  moving = if @is_draining() { @continue_drain(now) } else { @rebalance(now) }
   proof replay_joined((old self).state(), effects, moving, past)
   effects + moving
 }
@@ -236,19 +242,28 @@ spec fn is_tended(
   }
 }
 
-fn Node.ask_for_promises(self) -> List<Effect> {
-  @others()
+// Asks for the promises that are missing, and hands over every shard that this node owns.
+fn Node.continue_drain(edit self, now: Duration) -> List<Effect> {
+  spec past = Past { node: old @id, layout: old @layout, heard: [], now }
+  claim every at, custody in @shards { identical(custody.ledger, (old @shards)[at].ledger) }
+  claim leads((old self).state(), result, past, @state())
+
+  var effects = @others()
     .filter(id => not @drain.cleared.has(id))
     .map(id => Effect.send(:to_node(id, :leaving(@notice))))
-}
-
-fn Node.hand_over(edit self, now: Duration) -> List<Effect> {
-  var effects = List<Effect>()
+  proof replay_notices(@state(), effects, past)
   if not @drain.tick(now, others: @layout.nodes - 1) { return effects }
   for at in 0..@shards.size {
+    invariant leads((old self).state(), effects, past, @state())
+    invariant every each, custody in @shards {
+      identical(custody.ledger, (old @shards)[each].ledger)
+    }
+
     if not @owns(ShardId(at)) { continue }
     receiver = @drain.next_receiver() else break
-    effects.append(@move_shard(ShardId(at), receiver))
+    moving = @move_shard(ShardId(at), receiver)
+    proof replay_joined((old self).state(), effects, moving, past)
+    effects.append(moving)
   }
 
   effects
