@@ -1,6 +1,7 @@
 // What a node may save and send, given what's on its disk and what it has heard. This is only for
 // proofs. It's what src/node.stet and src/machine.stet promise, and what src/safety.stet relies on.
 import ./custody { Change, Custody, NodeId }
+import ./drain { Promise }
 import ./layout { Layout, ShardId }
 import ./messages { Packet, ToNode }
 import ./node { Effect }
@@ -14,6 +15,11 @@ pub spec data Past { node: NodeId, layout: Layout, heard: [ToNode], now: Duratio
 
 pub spec fn Past.has_heard(self, message: ToNode) -> Bool {
   any each in @heard { identical(each, message) }
+}
+
+// A node has promised, in answer to this notice, that no more shards will come from it.
+pub spec fn Past.has_promise(self, node: NodeId, notice: Notice) -> Bool {
+  @has_heard(:promise(Promise { node, number: notice.number, is_giving: false }))
 }
 
 pub spec fn Past.leads_to(self, later: Past) -> Bool {

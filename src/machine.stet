@@ -52,6 +52,10 @@ pub type Machine {
     none => @queue.is_empty()
   }
 
+  claim if @node is some(node) {
+    node.counts_only_on(Past { node: @id, layout: @layout, heard: @heard, now: @clock })
+  }
+
   // No cycle is invoiced before it ends.
   claim every issued in @invoices { @layout.has_ended(issued.invoice.cycle, issued.time) }
 
@@ -92,6 +96,14 @@ pub fn Machine.is_idle(self) -> Bool { @is_up() and @queue.is_empty() }
 
 // Its node has decided that it may stop, and all that led to that is saved.
 pub fn Machine.is_drained(self) -> Bool {
+  claim if result {
+    @notice.away == @id
+      and (every custody in @saved { custody.ledger is none })
+      and every other in 0..@layout.nodes {
+        NodeId(other) == @id or @past().has_promise(NodeId(other), @notice)
+      }
+  }
+
   @node is some(node) and @queue.is_empty() and node.is_drained()
 }
 
@@ -100,7 +112,7 @@ pub fn Machine.is_drained(self) -> Bool {
 pub fn Machine.run(edit self, take input: Input, now: Duration, edit dice: Dice) -> Duration? {
   require now >= @clock
 
-  claim @clock == now and @has_disk_of(old self)
+  claim @clock == now and @has_disk_of(old self) and @is_up() == (old self).is_up()
   claim every message in @heard {
     (old self).past().has_heard(message) or identical(old input, :message(message))
   }
@@ -151,6 +163,7 @@ pub fn Machine.complete(edit self, now: Duration) -> List<Effect> {
 
   claim never panics except [next_number]
   claim @clock == now and @has_done(result, old self)
+  claim if not (old self).is_up() { not @is_up() and result.is_empty() }
 
   @advance(now)
   var done = List<Effect>()
@@ -172,6 +185,7 @@ pub fn Machine.crash(edit self, now: Duration, edit dice: Dice) -> (List<Effect>
   require now >= @clock
 
   claim @clock == now and @has_done(result.0, old self)
+  claim not @is_up() and ((old self).is_up() or result.0.is_empty())
 
   @advance(now)
   @drop_sends()

@@ -31,6 +31,11 @@ pub type Node {
 
 pub spec fn Node.state(self) -> State { State { shards: @shards, notice: @notice } }
 
+// Each promise that the node is counting on is one that it has heard, about its latest notice.
+pub spec fn Node.counts_only_on(self, past: Past) -> Bool {
+  every id in @drain.cleared { past.has_promise(id, @notice) }
+}
+
 // What's on a node's disk before it first starts.
 pub fn first_state(id: NodeId, layout: Layout) -> List<Custody> {
   claim is_state_of(result, id, layout)
@@ -74,6 +79,10 @@ pub fn Node.receive(edit self, take message: ToNode) -> List<Effect> {
     Past { node: @id, layout: @layout, heard: [old message], now: 0s },
     @state(),
   )
+
+  claim every past: Past {
+    if (old self).counts_only_on(past) and past.has_heard(old message) { @counts_only_on(past) }
+  }
 
   // An owner acknowledges a record, and any other node says where its shard went.
   claim if old message is :submit(record) {

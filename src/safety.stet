@@ -8,7 +8,9 @@ import ./custody { Custody, NodeId }
 import ./dice { Dice }
 import ./layout { Layout, ShardId }
 import ./machine { Machine }
-import ./messages { Search }
+import ./messages { Packet, Search }
+import ./notice { Notice }
+import ./promises { is_clear, is_issued, is_timely, is_well_informed, promises_are_kept }
 import ./usage { Cycle, Invoice, Record }
 import ./witness { Witness, copies }
 
@@ -21,9 +23,18 @@ pub type Step =
   | complete(Size)
   | crash(Size)
   | restart(Size)
+  | announce(away: NodeId?)  // a maintenance begins or ends
+  | tell(NodeId)             // of the latest notice, which may reach it at any later time
+  | stop(Size)               // if it's that node's turn, and it has decided that it's drained
   | wait(until: Duration)
 
-pub type Cluster { machines: List<Machine>, now: Duration = 0s, witness: Witness }
+pub type Cluster {
+  machines: List<Machine>,
+  now: Duration = 0s,
+  witness: Witness,
+  notice: Notice = Notice {},  // the latest
+  stopped: Size? = none,
+}
   claim @machines.size == @witness.layout.nodes
   claim every at, machine in @machines {
     machine.id == NodeId(at)
@@ -40,6 +51,29 @@ pub type Cluster { machines: List<Machine>, now: Duration = 0s, witness: Witness
       == Int(0 <= cycle < @witness.model.closes.size)
   }
 
+  claim every machine in @machines { is_issued(machine.notice, @notice) }
+  claim every packet in @witness.sent { is_true_of(packet, @machines, @notice) }
+  claim if @stopped is some(at) { is_safely_stopped(at, @machines, @notice) }
+
+// A promise about the latest notice, that no more shards will come, still holds.
+spec fn is_true_of(packet: Packet, machines: [Machine], latest: Notice) -> Bool {
+  :to_node(_, message) = packet else return true
+  is_timely(message, latest) and match message {
+    :promise(promise) => promise.number != latest.number
+      or promise.is_giving
+      or (machines.get(Int(promise.node)) is some(machine) and is_clear(machine.disk(), latest))
+    else => true
+  }
+}
+
+spec fn is_safely_stopped(at: Size, machines: [Machine], latest: Notice) -> Bool {
+  at < machines.size
+    and latest.away == NodeId(at)
+    and not machines[at].is_up()
+    and (every custody in machines[at].saved { custody.ledger is none })
+    and every other, machine in machines { other == at or is_clear(machine.disk(), latest) }
+}
+
 // Counts the watched account's invoices for a cycle, on all the disks.
 spec fn copies_on(machines: [Machine], watched: Record, cycle: Cycle) -> Int {
   machines.sum(machine => copies(machine.issued(), watched, cycle))
@@ -52,8 +86,8 @@ pub fn Cluster.new(layout: Layout, watched: Record) -> Cluster {
   Cluster { machines, witness: Witness(layout, watched) }
 }
 
-// All that the proof assumes: a step names things that exist, no two records have the same id, and
-// time doesn't go backward.
+// All that the proof assumes: a step names things that exist, no two records have the same id,
+// time doesn't go backward, and no maintenance begins or ends while a node is stopped.
 spec fn Cluster.may_happen(self, step: Step) -> Bool {
   (layout, watched) = (@witness.layout, @witness.model.watched)
   match step {
@@ -62,7 +96,9 @@ spec fn Cluster.may_happen(self, step: Step) -> Bool {
     :search(_, search) => every shard, _ in search.epochs { layout.has_shard(shard) }
     :deliver(position) => position < @witness.sent.size
     :move(at, shard, to) => at < layout.nodes and layout.has_shard(shard) and layout.has_node(to)
-    :tick(at) | :complete(at) | :crash(at) | :restart(at) => at < layout.nodes
+    :tick(at) | :complete(at) | :crash(at) | :restart(at) | :stop(at) => at < layout.nodes
+    :announce(_) => @stopped is none
+    :tell(_) => true
     :wait(until) => until >= @now
   }
 }
@@ -92,9 +128,23 @@ pub fn Cluster.step(edit self, step: Step, edit dice: Dice) {
     :move(at, shard, to) => _ = @machines[at].run(:move(shard, to), @now, edit dice)
     :complete(at) => @finish_effects(at, is_crash: false, edit dice)
     :crash(at) => @finish_effects(at, is_crash: true, edit dice)
-    :restart(at) => if not @machines[at].is_up() { @machines[at].restart() }
+    :restart(at) => {
+      if not @machines[at].is_up() { @machines[at].restart() }
+      if @stopped == at { @stopped = none }
+    }
+    :announce(away) => @notice = Notice { number: @notice.number + 1, away }
+    :tell(to) => @witness.note_notice(to, @notice)
+    :stop(at) => @stop(at)
     :wait(until) => @now = until
   }
+}
+
+fn Cluster.stop(edit self, at: Size) {
+  proved require at < @machines.size
+
+  if @machines[at].notice != @notice or not @machines[at].is_drained() { return }
+  @machines[at].stop()
+  @stopped = at
 }
 
 fn Cluster.finish_effects(edit self, at: Size, is_crash: Bool, edit dice: Dice) {
@@ -102,8 +152,11 @@ fn Cluster.finish_effects(edit self, at: Size, is_crash: Bool, edit dice: Dice) 
 
   before = @machines[at].saved
   notice = @machines[at].notice
+  spec disk = @machines[at].disk()
   edit machine = @machines[at]
   done = if is_crash { machine.crash(@now, edit dice).0 } else { machine.complete(@now) }
+  prove is_well_informed(disk, @machines[at].past(), @notice)
+  proof promises_are_kept(disk, done, @machines[at].past(), @notice)
   @witness.note_all(at, done, before, notice, proof_only(@machines[at].past()))
 }
 
@@ -137,6 +190,17 @@ pub proof fn never_lost(cluster: Cluster) {
     or (holder.is_giving()
       and holder.route.owner == receiver.node
       and holder.route.epoch > receiver.route.epoch)
+}
+
+// No shard waits for a node that's stopped. Any ledger of any shard, even an empty one, is on
+// another node's disk, and isn't on its way to the stopped one.
+pub proof fn nothing_waits_for_a_stopped_node(cluster: Cluster, at: Size, shard: Size) {
+  require at < cluster.machines.size and shard < cluster.witness.layout.shards
+
+  spec custody = cluster.machines[at].saved[shard]
+  claim if cluster.stopped is some(stopped) and (custody.is_owner() or custody.is_giving()) {
+    at != stopped and custody.route.owner != NodeId(stopped)
+  }
 }
 
 // An account never has two invoices for a cycle, and has one for each that its owner has closed.

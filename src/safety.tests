@@ -64,3 +64,35 @@ test "a move and a crash that straddle a close give one invoice, and then a late
 
   expect adoption_survived.size == 2
 }
+
+// Ticks a node, and delivers all that follows from that.
+fn Scene.exchange(edit self, at: Size) {
+  var next = @cluster.witness.sent.size
+  @play([:tick(at)])
+  @settle(at)
+  while next < @cluster.witness.sent.size {
+    @play([:deliver(next)])
+    for node in 0..2 { @settle(node) }
+    next += 1
+  }
+}
+
+test "a node can stop once it has drained, and a promise outlasts its maker's crash" {
+  var scene = Scene { dice: Dice(1, :disks) }
+  scene.play([:announce(NodeId(0)), :tell(NodeId(0))])
+  scene.deliver_latest()
+  for _ in 0..2 {
+    scene.play([:stop(0)])
+    expect scene.cluster.stopped is none
+    scene.exchange(0)
+  }
+
+  scene.play([:stop(0), :crash(1), :restart(1), :move(1, ShardId(0), NodeId(0))])
+  expect scene.cluster.stopped == 0 and scene.cluster.machines[1].is_serving(ShardId(0))
+
+  scene.play([:restart(0), :announce(none), :tell(NodeId(1))])
+  scene.deliver_latest()
+  scene.play([:move(1, ShardId(0), NodeId(0))])
+  scene.exchange(1)
+  expect scene.cluster.machines[0].is_serving(ShardId(0))
+}

@@ -74,6 +74,15 @@ pub spec fn Witness.follows(self, earlier: Witness, at: Int, issued: [Invoice]) 
     }
 }
 
+// Each packet that was sent since `earlier` comes from one of these effects.
+pub spec fn Witness.has_only_sent(self, effects: [Effect], earlier: Witness) -> Bool {
+  every position in earlier.sent.size..@sent.size {
+    any effect in effects {
+      effect is :send(packet) and identical(packet, @sent[position])
+    }
+  }
+}
+
 // Node `at` has this disk, and has heard only what was sent to it.
 pub spec fn Witness.knows(self, at: Int, disk: [Custody], past: Past) -> Bool {
   0 <= at < @layout.nodes
@@ -105,6 +114,10 @@ pub fn Witness.note_search(edit self, to: NodeId, search: Search) {
   @sent.push(:to_node(to, :search(search)))
 }
 
+pub fn Witness.note_notice(edit self, to: NodeId, notice: Notice) {
+  @sent.push(:to_node(to, :notice(notice)))
+}
+
 // Notes the effects that have left a node, whose disk held `before` and `old_notice` until then.
 pub fn Witness.note_all(
   edit self,
@@ -120,12 +133,14 @@ pub fn Witness.note_all(
   spec start = State { shards: before, notice: old_notice }
   claim @follows(old self, at, effects.flat_map(effect => effect.invoices()))
   claim replay(start, effects, past) is some(after) and @knows(at, after.shards, past)
+  claim @has_only_sent(effects, old self)
 
   var disk = copy before, notice = old_notice
   for done, effect in effects {
     invariant leads(start, effects[..done], past, State { shards: disk, notice })
       and @knows(at, disk, past)
     invariant @follows(old self, at, effects[..done].flat_map(each => each.invoices()))
+    invariant @has_only_sent(effects, old self)
 
     proof replay_joined(start, effects[..done + 1], effects[done + 1..], past)
     prove identical(effects[..done + 1] + effects[done + 1..], effects)
@@ -146,6 +161,7 @@ fn Witness.note(
     and after_effect(State { shards: disk, notice }, effect, past) is not none
 
   claim @follows(old self, at, effect.invoices()) and @knows(at, disk, past)
+  claim identical(@sent, if effect is :send(packet) { old @sent + [packet] } else { old @sent })
   claim after_effect(State { shards: old disk, notice: old notice }, effect, past) is some(after)
     and identical(after, State { shards: disk, notice })
 
