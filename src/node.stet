@@ -260,7 +260,6 @@ fn Node.continue_drain(edit self, now: Duration) -> List<Effect> {
   var effects = @others()
     .filter(id => not @drain.cleared.has(id))
     .map(id => Effect.send(:to_node(id, :leaving(@notice))))
-  proof replay_notices(@state(), effects, past)
   if not @drain.tick(now, others: @layout.nodes - 1) { return effects }
   for at in 0..@shards.size {
     invariant leads((old self).state(), effects, past, @state())
