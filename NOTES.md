@@ -44,7 +44,8 @@ None.
 - `--move` waits until a running node that isn't draining owns the shard, and until its receiver isn't in maintenance. A shard's moves keep their order. One to the node that already owns it does nothing. A crash can still lose the move before it's saved.
 - A node is in maintenance from when it begins to drain until it's back in service. One that's down when its turn comes isn't yet, but later turns wait for it.
 - A `--maintain` comes before a `--move` or a `--crash` with the same TIME. When a node is back in service, the moves that waited for it start before the next drain does.
-- A drain needs an answer from every other node, so it waits for any that's down. It hands its shards over once all have answered, or after 1s to those that have. A draining node takes no part in rebalancing.
+- A drain needs an answer from every other node, so it waits for any that's down. It hands its shards over once all have answered, or after 1s to those that have. A node that crashes after answering may still be given one. A draining node takes no part in rebalancing.
+- Senders aren't told of a drain. One that still sends to the stopped node finds the new owner by searching, after 5s, so a stop in the last seconds of a cycle makes some records late.
 - A stopped node that a `--crash` keeps down is shown as `stopped` until it's back in service, and that crash isn't counted. A draining node that's down is shown as `crashed`.
 - The end of a stop is traced as `is back in service`, and not as a restart.
 - A drain's time runs from its beginning to the stop, crashes included. Its count of shards includes those that reached the node meanwhile.

@@ -36,6 +36,20 @@ You can stage a move and a crash around a close, audit many seeds, or see the au
     tmp/rebalancer sweep --runs 200 --scenario straddle
     tmp/rebalancer run --lying-disks
 
+To rehearse an upgrade, `--maintain NODE TIME DOWNTIME` drains a node at TIME, stops it for DOWNTIME and puts it back in service. One node is in maintenance at a time, so equal times make a rolling restart. `run` has a line for each drain, and `nodes` shows each node's state and shards at any time:
+
+    tmp/rebalancer run --maintain 0 30s 20s --maintain 1 30s 20s
+    tmp/rebalancer nodes --at 40s --scenario calm --maintain 1 30s 10m
+
+```text
+node 0 serving 0 4 8 9 12
+node 1 stopped
+node 2 serving 2 5 6 14
+node 3 serving 1 3 7 10 11 13 15
+```
+
+A node is `serving`, `draining`, `stopped` or `crashed`. A last line, `moving`, lists any shards that have no owner.
+
 | `--scenario` | Faults |
 |-|-|
 | `calm` | none |
@@ -65,12 +79,13 @@ Several large values together can still be slow, or use up the memory. A run is 
 - **A node saves before it replies** (src/node.stet). A former owner never acknowledges a record. It tells the sender where the shard went, and the sender retries until an owner does (src/sender.stet).
 - **A sender can find the owner by itself** (src/sender.stet). Once a record has waited 5s, the sender asks every node who owns the shards that it has records for, and asks again every 5s. Only an owner answers, so a former owner that's down holds nothing up.
 - **Nodes compare loads every 5s** (src/balancer.stet, src/planner.stet). A busy one gives an idle one the shard that best evens them out.
+- **A draining node collects promises** (src/drain.stet). It tells every other node that it's leaving. Each saves that, starts no more moves to it, and replies, saying whether one is still on its way. The leaver deals its shards out to the nodes that have replied, and stops when all have nothing on the way and its own offers are confirmed. So it waits for any node that's down. The others learn that it's back from its next load, or from an order to move a shard to it.
 
 src/simulator.stet drives those rules, and src/audit.stet judges the result.
 
 ## What's proved
 
-src/safety.stet runs a cluster of any size on the simulator's real nodes, save queues and disks. Messages may be lost, delayed, repeated and reordered in any way, and a record or a search for an owner may be sent to any node. Any node may crash at any point, keep any number of its queued saves, in order, and restart. So it covers every way for a move and a crash to straddle a close. Going by what's on the disks and what was sent:
+src/safety.stet runs a cluster of any size on the simulator's real nodes, save queues and disks. Messages may be lost, delayed, repeated and reordered in any way, and a record or a search for an owner may be sent to any node. Any node may crash at any point, keep any number of its queued saves, in order, and restart. Any node may drain and stop, one at a time. So it covers every way for a move and a crash to straddle a close. Going by what's on the disks and what was sent:
 
 - A shard never has two owners. Its up-to-date ledger is always on a disk: the owner's, or that of a giver whose receiver has yet to adopt it.
 - An account never has two invoices for a cycle, and has one for each cycle that its shard's owner has closed.
@@ -78,6 +93,7 @@ src/safety.stet runs a cluster of any size on the simulator's real nodes, save q
 - No record is billed twice, on another account's invoice, or without having been submitted.
 - An acknowledged record is on its own cycle's invoice, or on the next one if that was issued before the record arrived. Until that cycle is closed, it's in the up-to-date ledger.
 - An invoice's total is the sum of its records, and just the ones from earlier cycles are marked late.
+- While a node is stopped for maintenance, it owns no shard, and none is on its way to it or from it. That includes shards with no accounts.
 
 These hold of each part, wherever the program uses it:
 
@@ -93,6 +109,7 @@ The proof is in layers. src/conduct.stet says what a node may save and send, and
 ### Where the proofs stop
 
 - They assume that messages aren't forged or damaged, that no two senders have the same id, that clocks agree, and that a save is whole and honest. `--lying-disks` breaks the last of those on purpose.
+- They assume that a node stops only in its own turn, and that no maintenance begins or ends until it has restarted. That the simulator keeps to this is only tested.
 - They say what never goes wrong, and not that anything finishes.
 - They end at the machines. The simulator's loop, which carries packets between them and gathers their invoices, is only tested.
 - The rule about owners leaves out a shard that has no accounts.
@@ -100,17 +117,19 @@ The proof is in layers. src/conduct.stet says what a node may save and send, and
 
 ## What's checked at run time
 
+- A machine panics if it's stopped before its node is drained.
 - A node panics on a message that isn't well formed, or a move to a node or of a shard that doesn't exist. A machine panics if time goes backward.
-- The audit checks the billing and ownership rules again on every run, and that the cluster caught up.
+- The audit checks the billing and ownership rules again on every run, that no node stopped too soon, and that the cluster caught up and every drain ended.
 
 ## What's only tested
 
 - That the cluster catches up once failures clear: every record is acknowledged, every move finishes and every cycle is closed.
 - That a shard's owner, once it has run for 15s with no message lost or held up, has every record that was made before then, whichever other nodes are down. The steps of a search are proved, but not how long they take together, or how many messages they add.
+- That a drain ends, within 5s if nothing goes wrong, spreads its shards evenly and gives none to a node that was already down. Also the order and length of the stops, and that moves and straddles keep away from a node in maintenance.
 - When senders retry and which route a retry follows, and when and between which nodes shards are rebalanced.
 - That the simulator makes the faults that each scenario and option promises, that straddles land inside a move, and that planned moves keep their order.
 - That a run's time grows in step with its length.
 - That a seed repeats its run. The compiler does check that a run reads no clock, file or real randomness.
-- The audit itself, the limits on a run's size, `sweep` and the printed output.
+- The audit itself, the limits on a run's size, `sweep`, `nodes` and the printed output.
 
 The tests stage each violation that the audit can report, put a crash at each stage of a move that straddles a close, and try generated clusters with every fault at once.
