@@ -1,7 +1,7 @@
 # Notes
 
 ## Open questions about the spec
-None.
+- What should `--maintain` do to a node that has pinned shards? The ticket for `--pin` doesn't say. A shard stays "for as long as NODE can keep it", and a stopped node can't keep one (rule 11). So a drain hands pinned shards over like any others, and they return once the node is back in service.
 
 ## Rules that must always hold
 1. Usage that was acknowledged is billed: it's on an invoice of its own account, wherever it was first sent.
@@ -18,10 +18,12 @@ None.
 12. A draining node gives no shard to a node that has been down since before the drain began.
 13. With every node running, and no message lost or held up, a drain ends within 5s, and gives no node more than an even share of its shards, rounded up.
 14. One node is in maintenance at a time, in order of TIME and then of the command line.
+15. Only its own node's drain takes a pinned shard off that node. Uneven load and crashes never do.
+16. Every run ends with each pinned shard on its node.
 
 ## Other rules
 - Nodes, shards, accounts, senders and cycles are numbered from 0. Record `2-17` is sender 2's record number 17.
-- Each shard has a run of consecutive accounts, and the shards are first dealt to the nodes in turn.
+- Each shard has a run of consecutive accounts, and the shards are first dealt to the nodes in turn. A pinned shard starts on its own node instead, which changes no other shard's place.
 - A record belongs to the cycle in which its usage happened. The moment that a cycle ends is part of the next.
 - A record arrives when its shard's owner accepts it. Reaching a former owner, or an owner that's down, doesn't count.
 - An account with no usage gets an invoice of 0.
@@ -33,13 +35,13 @@ None.
 - A node that crashes always comes back. Shards aren't replicated, so one waits while its owner is down.
 - Senders don't crash, all clocks agree, and a crash never tears or damages a save.
 - Random crashes and straddles only hit a running node. A `--crash` of one that's already down keeps it down until both crashes are over.
-- A straddle picks among the shards that have an account and a running owner. If there's none, that close has no straddle. `--move` may move an empty shard.
+- A straddle picks among the shards that aren't pinned, and have an account and a running owner. If there's none, that close has no straddle. `--move` may move an empty shard.
 - A straddle's receiver is never in maintenance, and is running if the giver is draining. With no such node, the straddle only crashes the owner.
 - A sender retries after 1s, and doubles the wait up to 8s.
 - A sender keeps searching for as long as a record waits, even if that's because the owner is down or a move can't finish. Searches and their answers are lost, repeated, delayed and counted like other messages, but an answer isn't counted as a redirect.
 - Searching may add at most half to the messages of the three runs in test/traffic.sh.
 - Rebalancing needs a gap of over a quarter of the busier node's load, which is also more than chance would explain. A node that has just started or taken part in a move sits out until it has measured a whole 5s window. It may still be given a shard, by a node that had already heard its load.
-- Faults stop 1s after the last cycle with usage, or at the last TIME of a `--move`, `--crash` or `--maintain` if that's later. The run goes on until everything is billed and all maintenance is over, and any further cycles get invoices too.
+- Faults stop 1s after the last cycle with usage, or at the last TIME of a `--move`, `--crash` or `--maintain` if that's later. The run goes on until everything is billed, all maintenance is over and every pinned shard is on its node, and any further cycles get invoices too.
 - A run fails the audit if it still has work two cycles, a minute and a second per node after the last crash, stop or delay is over and the last `--move` and drain have begun. A drain that's still going then has never ended.
 - `--move` waits until a running node that isn't draining owns the shard, and until its receiver isn't in maintenance. A shard's moves keep their order. One to the node that already owns it does nothing. A crash can still lose the move before it's saved.
 - A node is in maintenance from when it begins to drain until it's back in service. One that's down when its turn comes isn't yet, but later turns wait for it.
@@ -49,6 +51,10 @@ None.
 - A stopped node that a `--crash` keeps down is shown as `stopped` until it's back in service, and that crash isn't counted. A draining node that's down is shown as `crashed`.
 - The end of a stop is traced as `is back in service`, and not as a restart.
 - A drain's time runs from its beginning to the stop, crashes included. Its count of shards includes those that reached the node meanwhile.
+- A node that's in service and lacks one of its pinned shards asks every other node for it, every 500ms. The owner gives it back when asked, unless it's draining: then it deals the shard out with the rest, to keep rules 12 and 13, and the next owner gives it back. These are counted and traced like any other messages and moves.
+- While a pinned shard is away, its records count toward the load of the node that has it, and rebalancing and straddles still leave it alone.
+- A `--move` of a pinned shard to its own node is like any other, so it does nothing if the shard is there.
+- `nodes` stars a pinned shard wherever it is, even in the `moving` line.
 - `nodes` runs and audits the whole run, like the other commands, whatever `--at` is.
 - Every command refuses a run that's over a limit before it simulates anything, with exit 2 and a message that names the option and the limit. Too many records are put down to `--rate`, and too many invoices to `--accounts`. A value too large even to read, such as a number that overflows 64 bits or a time of 2400000000h, is refused with just the option's name. `--help` offers no range that goes past a limit.
 - A sweep that would go past the last seed, 4294967295, is refused.
