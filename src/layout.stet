@@ -10,7 +10,16 @@ pub type Count = Int where 1 <= it < 1 << 31
 
 pub type CycleLength = Duration where it >= 1s, "must be at least 1s"
 
-pub data Layout { nodes: Count, shards: Count, accounts: Count, cycle_length: CycleLength }
+// The node that each pinned shard belongs on.
+pub type Pins = Map<ShardId, NodeId>
+
+pub data Layout {
+  nodes: Count,
+  shards: Count,
+  accounts: Count,
+  cycle_length: CycleLength,
+  pins: Pins = Map(),
+}
 
 pub fn Layout.has_node(self, node: NodeId) -> Bool { 0 <= Int(node) < @nodes }
 
@@ -48,7 +57,13 @@ pub fn Layout.is_ledger_of(self, shard: ShardId, ledger: Ledger) -> Bool {
   @has_shard(shard) and ledger.accounts == @accounts_of(shard)
 }
 
-pub fn Layout.first_owner(self, shard: ShardId) -> NodeId { NodeId(Int(shard) % @nodes) }
+pub fn Layout.pin_of(self, shard: ShardId) -> NodeId? { @pins.get(shard) }
+
+pub fn Layout.is_pinned(self, shard: ShardId) -> Bool { @pin_of(shard) is not none }
+
+pub fn Layout.first_owner(self, shard: ShardId) -> NodeId {
+  @pin_of(shard) else NodeId(Int(shard) % @nodes)
+}
 
 // Times are measured from the start of cycle 0. The result is also how many cycles have ended.
 pub fn Layout.cycle_at(self, time: Duration) -> Cycle {

@@ -31,6 +31,20 @@ test "a wrong command line exits with 2, and says why" with scenarios {
   })
 }
 
+test "every command refuses a pin that can't be kept" with scenarios {
+  command = each("run", "invoices", "trace", "nodes --at 1s", "sweep")
+  with_tool(() => {
+    expect is_refused("{command} --pin 16 0", "--pin: SHARD must be below --shards")
+    expect is_refused("{command} --pin 0 4", "--pin: NODE must be below --nodes")
+    expect is_refused("{command} --pin -1 0", "--pin") and is_refused("{command} --pin 0", "--pin")
+    expect is_refused("{command} --pin 3 1 --pin 3 2", "--pin: shard 3 can't be pinned to two")
+    expect is_refused("{command} --pin 3 1 --pin 4 2 --pin 3 1 --pin 3 2", "--pin")
+    expect is_refused("{command} --pin 3 1 --move 3 2 10s", "--pin keeps it on node 1")
+    expect is_refused("{command} --move 3 1 5s --move 3 4 10s --pin 3 1", "--pin")
+    expect run_command("{command} --help").stdout.contains("--pin SHARD NODE")
+  })
+}
+
 // Each has the arguments, and the option and the limit that the message must name.
 const too_large: List<(Text, Text, Text)> = [
   ("--nodes 1001", "--nodes", "1000"),
@@ -268,6 +282,39 @@ test "nodes shows a drain, a stop and a rolling restart" with scenarios {
 
   with_tool(() => {
     expect run_command("nodes --scenario calm {arguments}") == CommandResult { stdout }
+  })
+}
+
+test "a pinned shard starts on its node, and has a star" with scenarios {
+  (arguments, stdout) = each(
+    (
+      "--at 0s --nodes 3 --shards 6 --pin 0 2 --pin 4 2 --pin 4 2",
+      "node 0 serving 3\nnode 1 serving 1\nnode 2 serving 0* 2 4* 5\n",
+    ),
+    (
+      "--at 30s --nodes 2 --shards 1 --pin 0 1 --crash 1 10s 1m",
+      "node 0 serving\nnode 1 crashed 0*\n",
+    ),
+    (
+      "--at 20s --nodes 2 --shards 2 --accounts 1 --pin 0 1 --move 0 1 5s --move 1 0 10s",
+      "node 0 serving 1\nnode 1 serving 0*\n",
+    ),
+  )
+
+  with_tool(() => {
+    expect run_command("nodes --scenario calm {arguments}") == CommandResult { stdout }
+  })
+}
+
+test "senders know where a pinned shard starts, and that isn't a move" with scenarios {
+  options = "--scenario calm --pin 0 1 --pin 1 0 {tiny}"
+  with_tool(() => {
+    summary = run_command("run {options}").stdout
+    expect summary.contains(" 0 redirects") and summary.contains(" 16 sent")
+    expect summary.contains(" 0 moves")
+
+    events = run_command("trace {options}").stdout
+    expect events.contains("node 1 invoices cycle 0 of shard 0") and not events.contains("adopts")
   })
 }
 

@@ -100,6 +100,7 @@ pub data Options {
   moves: List<(Index, Index, Time)>,  // also move a shard to a node at this time
   crashes: List<(Index, Time, Time)>,  // also crash a node at this time, for this long
   maintenance: List<(Index, Time, Time)>,  // drain a node at this time, then stop it for this long
+  pins: List<(Index, Index)>,  // keep a shard on a node, except during that node's maintenance
   lying_disks: Bool,  // send messages before saves are done, to see the audit fail
 }
 
@@ -109,7 +110,8 @@ pub Options is cli.Cli {
   scenario as "--scenario",
   moves as "--move SHARD NODE TIME",
   crashes as "--crash NODE TIME DOWNTIME",
-  maintenance as "--maintain NODE TIME DOWNTIME"
+  maintenance as "--maintain NODE TIME DOWNTIME",
+  pins as "--pin SHARD NODE"
 }
 
 pub fn Options.to_scenario(self) -> Scenario {
@@ -120,6 +122,7 @@ pub fn Options.to_scenario(self) -> Scenario {
       shards: @shards,
       accounts: @accounts,
       cycle_length: @cycle_length,
+      pins: Map.of(@pins, ((shard, node)) => (ShardId(shard), NodeId(node))),
     },
     cycles: @cycles,
     demand: Demand { senders: @senders, rate: @rate, hot_share: @hot },
@@ -152,7 +155,7 @@ pub fn Options.to_scenario(self) -> Scenario {
 }
 
 // Says what's wrong, if the run is too large, or the options name a seed or a part of the cluster
-// that doesn't exist.
+// that doesn't exist, or go against a pin.
 pub fn Options.mistake(self) -> LogLine? {
   // A cycle needn't be a whole number of seconds, so this counts millionths of a record.
   if i128(@rate) * @cycles * @cycle_length.micros() > max_records * 1_000_000 {
@@ -175,6 +178,7 @@ pub fn Options.mistake(self) -> LogLine? {
     return "--runs goes past the last seed, which is 4294967295"
   }
 
+  if @pin_mistake() is some(mistake) { return mistake }
   if @moves.any(move => move.0 >= @shards) { return "--move: SHARD must be below --shards" }
   if @moves.any(move => move.1 >= @nodes) { return "--move: NODE must be below --nodes" }
   if @crashes.any(crash => crash.0 >= @nodes) { return "--crash: NODE must be below --nodes" }
@@ -184,6 +188,25 @@ pub fn Options.mistake(self) -> LogLine? {
 
   if not @maintenance.is_empty() and @nodes == 1 {
     return "--maintain needs at least 2 nodes, so that one can take the other's shards"
+  }
+
+  none
+}
+
+fn Options.pin_mistake(self) -> LogLine? {
+  var pinned = Map<Int, Int>()
+  for (shard, node) in @pins {
+    if shard >= @shards { return "--pin: SHARD must be below --shards" }
+    if node >= @nodes { return "--pin: NODE must be below --nodes" }
+    if pinned.get_or_insert(shard, node) != node {
+      return "--pin: shard {shard} can't be pinned to two different nodes"
+    }
+  }
+
+  for (shard, to, _) in @moves {
+    if pinned.get(shard) is some(node) and node != to {
+      return "--move: shard {shard} can't go to node {to}, since --pin keeps it on node {node}"
+    }
   }
 
   none

@@ -31,12 +31,18 @@ test "every option reaches the scenario as it was given" {
     "run --seed 4000000000 --nodes 501 --shards 502 --accounts 503 --senders 504 --cycles 505",
     "--cycle-length 720h --rate 506 --hot 91 --loss 92 --repeat 93 --delay 94 --max-delay 95h",
     "--crash-every 96h --max-downtime 97h --move 7 8 9h --move 1 2 3s --crash 4 5h 6h",
-    "--lying-disks --maintain 10 11h 12h --maintain 0 1s 0s",
+    "--lying-disks --maintain 10 11h 12h --maintain 0 1s 0s --pin 13 14 --pin 7 8",
   ]
 
   expect scenario_for(arguments.join(" ")) == Scenario {
     seed: 4_000_000_000,
-    layout: Layout { nodes: 501, shards: 502, accounts: 503, cycle_length: 720h },
+    layout: Layout {
+      nodes: 501,
+      shards: 502,
+      accounts: 503,
+      cycle_length: 720h,
+      pins: Map.of_pairs([(ShardId(13), NodeId(14)), (ShardId(7), NodeId(8))]),
+    },
     cycles: 505,
     demand: Demand { senders: 504, rate: 506, hot_share: 91 },
     weather: Weather { loss: 92, repeat: 93, delay: 94, max_delay: 95h },

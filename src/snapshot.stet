@@ -12,17 +12,22 @@ pub fn text(layout: Layout, history: [Entry], time: Duration) -> Text {
   var output = "", owned = Set<ShardId>()
   for id, node in nodes_at(layout, history, time) {
     state = if node.is_crashed { "crashed" } else { node.duty.name }
-    output.add(line("node {id} {state}", node.shards.keys()))
+    output.add(line("node {id} {state}", node.shards.keys(), layout))
     owned.add_all(node.shards)
   }
 
   moving = List.filled_by(layout.shards, at => ShardId(at)).filter(shard => not owned.has(shard))
-  if not moving.is_empty() { output.add(line("moving", moving)) }
+  if not moving.is_empty() { output.add(line("moving", moving, layout)) }
   output
 }
 
-fn line(label: Str, shards: [ShardId]) -> Text {
-  label + shards.map(shard => Int(shard)).sorted().map(number => " {number}").join("") + "\n"
+// A pinned shard has a star, wherever it is.
+fn line(label: Str, shards: [ShardId], layout: Layout) -> Text {
+  words = shards.sorted_by(shard => Int(shard)).map(shard => {
+    if layout.is_pinned(shard) { " {Int(shard)}*" } else { " {Int(shard)}" }
+  })
+
+  label + words.join("") + "\n"
 }
 
 // A release or an adoption is in the history from the moment that it reaches the disk.
