@@ -1,7 +1,7 @@
 // When a node rebalances. It counts the records that it accepts in each window of time, tells the
 // other nodes, and soon after does its own part of the plan. None of this is saved.
 import ./custody { NodeId }
-import ./layout { ShardId }
+import ./layout { Pins, ShardId }
 import ./planner { Load, Move, ShardLoad, plan }
 
 const window_length = 5s
@@ -11,6 +11,7 @@ pub type Step = announce(Load) | give(Move)
 
 pub type Balancer {
   node: NodeId,
+  pins: Pins,
   window: Int? = none,
   records: Map<ShardId, Size> = Map(),
 
@@ -21,7 +22,7 @@ pub type Balancer {
   latest_loads: Map<NodeId, Load> = Map(),
 }
 
-pub fn Balancer.new(node: NodeId) -> Balancer { Balancer { node } }
+pub fn Balancer.new(node: NodeId, take pins: Pins) -> Balancer { Balancer { node, pins } }
 
 pub fn Balancer.note_record(edit self, shard: ShardId) { @records.get_or_insert(shard, 0) += 1 }
 
@@ -43,7 +44,7 @@ pub fn Balancer.tick(edit self, now: Duration) -> Step? {
 
   // A node whose load didn't arrive may be down, so it's left out.
   loads = @latest_loads.values().filter(load => load.window == window - 1)
-  :give(try plan(loads).first_where(move => move.from == @node))
+  :give(try plan(loads, @pins).first_where(move => move.from == @node))
 }
 
 // Returns the load of the window before this one, if all of that was measured.

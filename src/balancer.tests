@@ -1,6 +1,6 @@
 // Node 0, in its first whole window, which is from 5s to 10s. It has two busy shards.
 fn busy() -> Balancer {
-  var balancer = Balancer(NodeId(0))
+  var balancer = Balancer(NodeId(0), pins: Map())
   expect balancer.tick(1s) is none and balancer.tick(5s) is none
   for record in 0..100 { balancer.note_record(ShardId(record % 2)) }
   balancer

@@ -306,6 +306,24 @@ test "a pinned shard starts on its node, and has a star" with scenarios {
   })
 }
 
+test "neither uneven load nor a storm moves a pinned shard" with scenarios {
+  (arguments, stdout) = each(
+    (
+      "--at 50s --scenario calm --nodes 2 --shards 4 --accounts 4 --hot 0 --rate 200 --cycles 1 "
+        + "--pin 0 0 --pin 1 0 --pin 3 0",
+      "node 0 serving 0* 1* 3*\nnode 1 serving 2\n",
+    ),
+    (
+      "--at 1h --scenario storm --nodes 3 --shards 3 --pin 0 1 --pin 1 1 --pin 2 1",
+      "node 0 serving\nnode 1 serving 0* 1* 2*\nnode 2 serving\n",
+    ),
+  )
+
+  with_tool(() => {
+    expect run_command("nodes {arguments}") == CommandResult { stdout }
+  })
+}
+
 test "senders know where a pinned shard starts, and that isn't a move" with scenarios {
   options = "--scenario calm --pin 0 1 --pin 1 0 {tiny}"
   with_tool(() => {

@@ -51,7 +51,7 @@ pub fn first_state(id: NodeId, layout: Layout) -> List<Custody> {
 pub fn Node.new(id: NodeId, layout: Layout, take saved: List<Custody>, notice: Notice) -> Node {
   proved require is_state_of(saved, id, layout)
 
-  Node { id, layout, shards: saved, notice, balancer: Balancer(id) }
+  Node { id, layout, shards: saved, notice, balancer: Balancer(id, layout.pins) }
 }
 
 pub fn Node.owns(self, shard: ShardId) -> Bool { @shards[Int(shard)].is_owner() }

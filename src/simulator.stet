@@ -357,7 +357,8 @@ fn Simulation.straddle(edit self, cycle: Cycle) {
 
   // Moving a shard that has no accounts would test no billing.
   occupied = shards.filter(shard => not @scenario.layout.accounts_of(shard).is_empty())
-  movable = occupied.filter_map(shard => (shard, try @running_owner(shard)))
+  unpinned = occupied.filter(shard => not @scenario.layout.is_pinned(shard))
+  movable = unpinned.filter_map(shard => (shard, try @running_owner(shard)))
   if movable.is_empty() { return }
 
   // A node that has nowhere to move a shard only crashes.

@@ -210,6 +210,26 @@ test "there's no straddle while only empty shards have a running owner, but they
   expect receivers_of(ShardId(1), outcome) == [NodeId(2)]
 }
 
+fn pinning(layout: Layout, pins: [(Int, Int)]) -> Layout {
+  Layout { ..layout, pins: Map.of(pins, ((shard, node)) => (ShardId(shard), NodeId(node))) }
+}
+
+test "a straddle picks among the shards that aren't pinned" (seed: Int) {
+  layout = pinning(small(seed).layout, [(0, 0), (2, 0)])
+  scenario = Scenario { ..small(seed), layout, straddles: true, max_downtime: 1s }
+  outcome = run(scenario)
+  expect_sound(scenario, outcome)
+  expect outcome.counts.crashes >= 2
+  expect outcome.counts.moves == receivers_of(ShardId(1), outcome).size
+}
+
+test "there's no straddle if each shard that has an account is pinned" (seed: Int) {
+  scenario = Scenario { ..small(seed), layout: pinning(sparse, [(0, 1), (8, 1)]), straddles: true }
+  outcome = run(scenario)
+  expect_sound(scenario, outcome)
+  expect outcome.counts.crashes == 0 and outcome.counts.moves == 0
+}
+
 test "a long delay holds records up for many cycles" {
   scenario = Scenario { ..small(1), weather: Weather { delay: 100, max_delay: 5m } }
   outcome = run(scenario)
