@@ -324,6 +324,31 @@ test "neither uneven load nor a storm moves a pinned shard" with scenarios {
   })
 }
 
+test "a pinned shard leaves for its node's maintenance, and then comes back" with scenarios {
+  options = "--scenario calm --pin 0 1 --maintain 1 1s 1m {tiny}"
+  (arguments, stdout) = each(
+    ("--at 1s", "node 0 serving\nnode 1 draining 0* 1\n"),
+    ("--at 1m", "node 0 serving 0* 1\nnode 1 stopped\n"),
+    ("--at 63s", "node 0 serving 1\nnode 1 serving 0*\n"),
+    ("--at 1h", "node 0 serving 1\nnode 1 serving 0*\n"),
+
+    // The node that has it is down, or crashes as it's asked.
+    ("--at 2m --crash 0 30s 10m", "node 0 crashed 0* 1\nnode 1 serving\n"),
+    ("--at 1h --crash 0 30s 10m", "node 0 serving 1\nnode 1 serving 0*\n"),
+    ("--at 1h --crash 0 62.02s 1s", "node 0 serving 1\nnode 1 serving 0*\n"),
+
+    // Its own node crashes before it can ask, or just after.
+    ("--at 2m --crash 1 62.001s 10m", "node 0 serving 0* 1\nnode 1 crashed\n"),
+    ("--at 2m --crash 1 62.03s 10m", "node 0 serving 1\nnode 1 crashed\nmoving 0*\n"),
+    ("--at 1h --crash 1 62.03s 10m", "node 0 serving 1\nnode 1 serving 0*\n"),
+    ("--at 1h --crash 1 62.001s 10m", "node 0 serving 1\nnode 1 serving 0*\n"),
+  )
+
+  with_tool(() => {
+    expect run_command("nodes {arguments} {options}") == CommandResult { stdout }
+  })
+}
+
 test "senders know where a pinned shard starts, and that isn't a move" with scenarios {
   options = "--scenario calm --pin 0 1 --pin 1 0 {tiny}"
   with_tool(() => {

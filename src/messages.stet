@@ -18,6 +18,7 @@ pub type ToNode =
   | notice(Notice)      // from the operator
   | leaving(Notice)     // from a draining node, to ask for a promise
   | promise(Promise)
+  | reclaim(NodeId, Notice)  // from a node that's back in service, to ask for its pinned shards
 
 pub type ToSender =
   | acknowledge(RecordId)
@@ -35,10 +36,12 @@ pub fn ToNode.fits(self, layout: Layout) -> Bool {
     :offer(shard, offer) => layout.is_ledger_of(shard, offer.ledger)
     :confirm(shard, _) => layout.has_shard(shard)
     :promise(promise) => layout.has_node(promise.node)
+    :reclaim(node, _) => layout.has_node(node)
     :load(_, _) | :notice(_) | :leaving(_) => true
   }
 }
 
 pub spec fn ToNode.brings(self, notice: Notice) -> Bool {
-  self is :load(_, brought) | :notice(brought) | :leaving(brought) and brought == notice
+  self is :load(_, brought) | :notice(brought) | :leaving(brought) | :reclaim(_, brought)
+    and brought == notice
 }

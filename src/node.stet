@@ -128,6 +128,7 @@ pub fn Node.receive(edit self, take message: ToNode) -> List<Effect> {
       if promise.number == @notice.number { @drain.note_promise(promise) }
       []
     }
+    :reclaim(node, notice) => @learn(notice) + @give_back(node)
   }
 }
 
@@ -146,6 +147,19 @@ fn Node.promise(self) -> List<Effect> {
 
   is_giving = @shards.any(custody => custody.is_giving_to(leaver))
   [:send(:to_node(leaver, :promise(Promise { node: @id, number: @notice.number, is_giving })))]
+}
+
+// Returns a node's pinned shards to it. A draining node deals them out with the rest instead, so
+// that it gives nobody more than an even share. Their next owners will be asked too.
+fn Node.give_back(edit self, home: NodeId) -> List<Effect> {
+  var effects = List<Effect>()
+  if @is_draining() { return effects }
+  for at in 0..@shards.size {
+    if @layout.pin_of(ShardId(at)) != home { continue }
+    effects.append(@move_shard(ShardId(at), home))
+  }
+
+  effects
 }
 
 // Every node is asked, so only an owner answers, and only if the sender's route is out of date.
@@ -177,7 +191,7 @@ pub fn Node.move_shard(edit self, shard: ShardId, to: NodeId) -> List<Effect> {
 }
 
 // Invoices every cycle that has ended, repeats every offer that hasn't been confirmed, and
-// drains or rebalances.
+// either drains, or reclaims its pinned shards and rebalances.
 pub fn Node.tick(edit self, now: Duration) -> List<Effect> {
   require now >= 0s
 
@@ -228,7 +242,7 @@ pub fn Node.tick(edit self, now: Duration) -> List<Effect> {
     effects.append(offer)
   }
 
-  moving = if @is_draining() { @continue_drain(now) } else { @rebalance(now) }
+  moving = if @is_draining() { @continue_drain(now) } else { @reclaim() + @rebalance(now) }
   proof replay_joined((old self).state(), effects, moving, past)
   effects + moving
 }
@@ -275,6 +289,13 @@ fn Node.continue_drain(edit self, now: Duration) -> List<Effect> {
   }
 
   effects
+}
+
+// Asks for the pinned shards that this node's drain handed over, on every tick until it has them
+// all. They may have moved on since, so every other node is asked.
+fn Node.reclaim(self) -> List<Effect> {
+  if @layout.pins.all((shard, home) => home != @id or @owns(shard)) { return [] }
+  @others().map(id => Effect.send(:to_node(id, :reclaim(@id, @notice))))
 }
 
 fn Node.rebalance(edit self, now: Duration) -> List<Effect> {

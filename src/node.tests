@@ -149,8 +149,10 @@ const trio = Layout { nodes: 3, shards: 12, accounts: 2, cycle_length: 1m }
 const node_0_leaves = Notice { number: 3, away: NodeId(0) }
 
 // Three nodes that are draining node 0, which starts with shards 0, 3, 6 and 9.
-fn draining_trio() -> List<Node> {
-  var nodes = [0, 1, 2].map(id => Node(NodeId(id), trio, first_state(NodeId(id), trio), Notice {}))
+fn draining_trio(pinned: [Int] = []) -> List<Node> {
+  layout = Layout { ..trio, pins: Map.of(pinned, shard => (ShardId(shard), NodeId(0))) }
+  var nodes =
+    [0, 1, 2].map(id => Node(NodeId(id), layout, first_state(NodeId(id), layout), Notice {}))
   _ = nodes[0].receive(:notice(node_0_leaves))
   nodes
 }
@@ -225,4 +227,42 @@ test "a draining node bills the shards that it still owns, and doesn't rebalance
   expect not announces(node.tick(10s)) and not releases(node.tick(10.5s))
   expect node.receive(:submit(record(100))) is [:save(_, :accept(_)), :send(_)]
   expect invoiced(node.tick(1m)) == [(0, 0), (2, 0)]
+}
+
+const node_0_is_back = Notice { number: 4 }
+
+// Node 0 has drained and is back. Of its pinned shards, node 1 has 0 and 6, and node 2 has 3.
+fn returned_trio() -> List<Node> {
+  var nodes = draining_trio(pinned: [0, 3, 6])
+  for now in [1s, 1.5s] { tick(edit nodes, 0, now) }
+  expect nodes[0].is_drained() and nodes[0].tick(2s).is_empty()
+  _ = nodes[0].receive(:notice(node_0_is_back))
+  nodes
+}
+
+test "a node that's back in service asks for its pinned shards until it has them all" {
+  var nodes = returned_trio()
+  tick(edit nodes, 0, 2.5s, down: [2])
+  expect shard_counts(nodes) == [2, 4, 6]
+  tick(edit nodes, 0, 3s)
+  expect shard_counts(nodes) == [3, 4, 5] and [0, 3, 6].all(shard => nodes[0].owns(ShardId(shard)))
+  expect nodes[0].tick(3.5s).is_empty()
+}
+
+test "a pinned shard isn't given back until its node asks, nor for a request from before its drain" {
+  var nodes = returned_trio()
+  expect nodes[1].receive(:reclaim(NodeId(0), Notice { number: 2 })).is_empty()
+  _ = nodes[1].receive(:notice(node_0_is_back))
+  expect nodes[1].tick(3s).is_empty()
+}
+
+test "a draining node deals out another's pinned shards evenly, and they go back from there" {
+  var nodes = returned_trio()
+  _ = nodes[1].receive(:notice(Notice { number: 5, away: NodeId(1) }))
+  tick(edit nodes, 0, 2.5s)
+  expect shard_counts(nodes) == [1, 6, 5]
+  for now in [2.5s, 3s] { tick(edit nodes, 1, now) }
+  expect shard_counts(nodes) == [4, 0, 8] and nodes[2].owns(ShardId(6))
+  tick(edit nodes, 0, 3s)
+  expect [0, 3, 6].all(shard => nodes[0].owns(ShardId(shard)))
 }

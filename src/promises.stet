@@ -20,7 +20,8 @@ pub spec fn is_clear(state: State, latest: Notice) -> Bool {
 // The message is about no maintenance that has yet to begin.
 pub spec fn is_timely(message: ToNode, latest: Notice) -> Bool {
   match message {
-    :load(_, notice) | :notice(notice) | :leaving(notice) => is_issued(notice, latest)
+    :load(_, notice) | :notice(notice) | :leaving(notice) | :reclaim(_, notice) =>
+      is_issued(notice, latest)
     :promise(promise) => promise.number <= latest.number
     :submit(_) | :search(_) | :offer(_, _) | :confirm(_, _) => true
   }

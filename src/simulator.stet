@@ -384,6 +384,7 @@ fn Simulation.is_settled(self) -> Bool {
   cycle = @scenario.layout.cycle_at(@now)
   @waiting_moves.all(moves => moves.is_empty())
     and @due_maintenance.is_empty()
+    and @scenario.layout.pins.all((shard, home) => @machines[Int(home)].is_serving(shard))
     and @senders.all(sender => sender.is_idle())
     and @machines.all(machine => {
       machine.is_idle() and machine.saved.all(custody => has_no_work(custody, cycle))

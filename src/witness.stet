@@ -32,7 +32,7 @@ pub spec fn is_known(packet: Packet, layout: Layout, shard: ShardId, model: Shar
       :submit(record) => record.id != model.watched.id or record == model.watched
       :offer(about, offer) => to == offer.route.owner and (about != shard or model.has_offer(offer))
       :confirm(about, epoch) => about != shard or model.confirmed_epochs.has(epoch)
-      :search(_) | :load(_, _) | :notice(_) | :leaving(_) | :promise(_) => true
+      :search(_) | :load(_, _) | :notice(_) | :leaving(_) | :promise(_) | :reclaim(_, _) => true
     }
     :to_sender(_, :acknowledge(id)) => id != model.watched.id or model.is_acknowledged
     :to_sender(_, :redirect(_, _) | :found(_, _)) => true
