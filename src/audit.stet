@@ -18,6 +18,7 @@ pub type Violation =
   | missing_invoice(AccountId, Cycle)
   | two_owners(ShardId)
   | no_owner(ShardId)
+  | off_its_node(ShardId, NodeId)
   | stopped_too_soon(NodeId, ShardId)
   | never_drained(NodeId)
   | never_settled
@@ -38,6 +39,8 @@ Violation is Shown {
       :missing_invoice(account, cycle) => "account {account} has no invoice for cycle {cycle}"
       :two_owners(shard) => "shard {Int(shard)} had two owners at once"
       :no_owner(shard) => "shard {Int(shard)} was left with no owner"
+      :off_its_node(shard, node) =>
+        "shard {Int(shard)} is pinned to node {Int(node)}, but the run didn't end with it there"
       :stopped_too_soon(node, shard) =>
         "node {Int(node)} stopped too soon, before it was done with shard {Int(shard)}"
       :never_drained(node) => "the drain of node {Int(node)} never ended"
@@ -160,6 +163,10 @@ pub fn Audit.verdict(self, cycles: Int) -> List<Violation> {
 
   for shard, owners in @owners {
     if owners.is_empty() { violations.push(:no_owner(ShardId(shard))) }
+  }
+
+  for shard, node in @layout.pins {
+    if @owners[Int(shard)] != [node] { violations.push(:off_its_node(shard, node)) }
   }
 
   violations

@@ -125,3 +125,22 @@ test "a node that's back in service may be given a shard" {
   audit.note_effect(NodeId(0), :save(ShardId(0), :release(NodeId(1))), 0s)
   expect audit.judge([billing(0, 0)]) == [:no_owner(ShardId(0))]
 }
+
+test "a run has to end with each pinned shard on its node" {
+  (shard, home, other) = (ShardId(0), NodeId(1), NodeId(0))
+  pins = Map.of_pairs([(shard, home)])
+  var audit = Audit(Layout { nodes: 2, shards: 1, accounts: 2, cycle_length: 1m, pins })
+  ledger = Ledger(Accounts { first: 0, end: 2 })
+  expect audit.verdict(0).is_empty()
+
+  audit.note_effect(home, :save(shard, :release(other)), 0s)
+  expect audit.verdict(0) == [:no_owner(shard), :off_its_node(shard, home)]
+  away = Offer { giver: home, route: Route { epoch: 1, owner: other }, ledger }
+  audit.note_effect(other, :save(shard, :adopt(away)), 0s)
+  expect audit.verdict(0) == [:off_its_node(shard, home)]
+
+  audit.note_effect(other, :save(shard, :release(home)), 0s)
+  back = Offer { giver: other, route: Route { epoch: 2, owner: home }, ledger }
+  audit.note_effect(home, :save(shard, :adopt(back)), 0s)
+  expect audit.verdict(0).is_empty()
+}
