@@ -832,6 +832,10 @@ test "in clear weather, a drain ends within 5s and gives no node more than an ev
   outcome = run(scenario)
   expect_sound(scenario, outcome)
   expect_orderly(scenario, outcome)
+  expect_quick_even_drains(outcome, others)
+}
+
+fn expect_quick_even_drains(outcome: Outcome, others: Int) {
   for drain in history.drains_in(outcome.history) {
     stopped_at = drain.stopped_at else panic("the drain never ended")
     expect stopped_at - drain.began_at <= 5s
@@ -872,4 +876,137 @@ test "rebalancing gives shards to a node that's back in service" {
   }
 
   expect run(scenario).history.any(entry => entry.event is :adopted(NodeId(1), _, _))
+}
+
+// Pins some shards, and sends any planned moves of those to their own nodes, as the command line
+// requires.
+fn with_pins(scenario: Scenario, pins: [(u8, u8)]) -> Scenario {
+  Layout { nodes, shards, .. } = scenario.layout
+  layout =
+    pinning(scenario.layout, pins.map(((shard, node)) => (Int(shard) % shards, Int(node) % nodes)))
+  moves =
+    scenario.moves.map(move => PlannedMove { ..move, to: layout.pins.get(move.shard) else move.to })
+  Scenario { ..scenario, layout, moves }
+}
+
+// Checks the rules of pins against a run's history, without the audit's help.
+fn expect_pins_kept(scenario: Scenario, outcome: Outcome) {
+  for shard, home in scenario.layout.pins {
+    var owner: NodeId? = home, draining: NodeId? = none
+    for entry in outcome.history {
+      if entry.event.is_about_other(shard) { continue }
+      match entry.event {
+        :began_drain(node) => draining = node
+        :stopped(_) => draining = none
+        :released(giver, _, to) => {
+          expect owner.take() == giver and (draining == giver or to == home)
+        }
+        :adopted(node, _, _) => owner = node
+        :invoiced(node, _, _) => { expect owner == node }
+        else => {}
+      }
+    }
+
+    expect owner == home
+  }
+}
+
+test "only a drain takes a pinned shard away, and it comes back, with every fault at once" (
+  seed: Int,
+  shards: Few,
+  faults: Faults,
+  pins: List<(u8, u8)>,
+  plans: List<(u8, Tenths, Tenths)>,
+  moves: List<(u8, u8, Tenths)>,
+  crashes: List<(u8, Tenths, Tenths)>,
+) {
+  Faults { loss, repeat, delay, .. } = faults
+  layout = Layout { ..small(seed).layout, shards, accounts: 3 }
+  unpinned = Scenario {
+    ..small(seed),
+    layout,
+    cycles: 6,
+    weather: Weather { loss, repeat, delay, max_delay: 100ms * faults.max_delay },
+    crash_every: 50ms + 100ms * faults.crash_every,
+    max_downtime: 100ms * faults.max_downtime,
+    straddles: true,
+    moves: planned_moves(layout, moves),
+    crashes: planned_crashes(crashes),
+    maintenance: maintenance_for(3, plans),
+  }
+
+  scenario = with_pins(unpinned, pins)
+  outcome = run(scenario)
+  expect_sound(scenario, outcome)
+  expect_orderly(scenario, outcome)
+  expect_pins_kept(scenario, outcome)
+}
+
+test "in clear weather, pins don't slow or skew a drain, and their shards are back in a second" (
+  seed: Int,
+  others: Few,
+  shards: Few,
+  repeat: Percent,
+  pins: List<(u8, u8)>,
+  plans: List<(u8, Tenths, Tenths)>,
+) {
+  layout = Layout { ..small(seed).layout, nodes: others + 1, shards: shards * shards }
+  unpinned = Scenario {
+    ..small(seed),
+    layout,
+    cycles: 6,
+    demand: Demand { senders: 2, rate: 20, hot_share: 90 },
+    weather: Weather { repeat },
+    maintenance: maintenance_for(layout.nodes, plans),
+  }
+
+  scenario = with_pins(unpinned, pins)
+  outcome = run(scenario)
+  expect_sound(scenario, outcome)
+  expect_orderly(scenario, outcome)
+  expect_pins_kept(scenario, outcome)
+  expect_quick_even_drains(outcome, others)
+
+  // Nothing moves a pinned shard once there has been no maintenance for a second.
+  var free_since: Duration? = 0s
+  for entry in outcome.history {
+    if entry.event is :began_drain(_) { free_since = none }
+    if entry.event is :back_in_service(_) { free_since = entry.time }
+    if entry.event is :adopted(_, shard, _) and scenario.layout.pins.has(shard) {
+      expect entry.time <= (free_since else entry.time) + 1s
+    }
+  }
+}
+
+test "in a rolling restart, a pinned shard is back within 2s, during the next node's stop" {
+  scenario = Scenario {
+    ..small(each(0..10)),
+    layout: pinning(small(0).layout, [(0, 0), (1, 0), (2, 0)]),
+    maintenance: [0, 1, 2].map(node => maintain(node, 1s, 10s)),
+  }
+
+  outcome = run(scenario)
+  expect_sound(scenario, outcome)
+  expect_pins_kept(scenario, outcome)
+  expect outcome.history.has(Entry { time: 12s, event: :back_in_service(NodeId(0)) })
+  expect outcome.history.all(entry => entry.event is not :adopted(_, _, _) or entry.time < 14s)
+}
+
+test "rebalancing leaves a pinned shard alone, on its node or away from it" {
+  scenario = Scenario {
+    seed: each(0..5),
+    layout: pinning(Layout { nodes: 3, shards: 6, accounts: 6, cycle_length: 30s }, [
+      (0, 0),
+      (1, 0),
+      (2, 0),
+      (3, 0),
+    ]),
+    cycles: 2,
+    demand: Demand { senders: 2, rate: 40, hot_share: 80 },
+    maintenance: [maintain(0, 25s, 1m)],
+  }
+
+  outcome = run(scenario)
+  expect_sound(scenario, outcome)
+  expect_pins_kept(scenario, outcome)
 }

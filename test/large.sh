@@ -29,3 +29,8 @@ cmp rolling.billed calm.billed
 "$PROGRAM" nodes --at 7s --scenario calm --nodes 2 --shards 100000 --cycles 1 --cycle-length 2s \
   --maintain 1 1.9s 6s > drained
 test "$(awk '{ print $3, NF - 3 }' drained | tr '\n' ' ')" = "serving 100000 stopped 0 "
+
+# It gets its pinned shards back. A command line hasn't room to pin all of them.
+"$PROGRAM" nodes --at 1h --scenario calm --nodes 2 --shards 100000 --cycles 1 --cycle-length 2s \
+  --maintain 1 1.9s 1s $(seq -f '--pin %g 1' 0 19999) > returned
+test "$(awk '{ print gsub(/\*/, ""), NF - 3 }' returned | tr '\n' ' ')" = "0 80000 20000 20000 "

@@ -22,3 +22,10 @@ done
 "$PROGRAM" sweep --runs 300 --nodes 3 --shards 5 --accounts 3 --cycles 60 --cycle-length 1s \
   --rate 20 --crash-every 2s --max-downtime 1s --loss 20 --repeat 50 --delay 40 --max-delay 20s \
   $(for node in 0 0 1 0 2 2 1 0; do echo --maintain $node 1s 1s; done)
+
+# Pinned shards in the storm, and then through those short stops.
+"$PROGRAM" sweep --runs 30 --pin 0 3 --pin 5 3 --pin 15 0 > pinned
+test "$(cat pinned)" = "30 of 30 runs passed the audit"
+"$PROGRAM" sweep --runs 300 --nodes 3 --shards 5 --accounts 3 --cycles 60 --cycle-length 1s \
+  --rate 20 --crash-every 2s --max-downtime 1s --loss 20 --repeat 50 --delay 40 --max-delay 20s \
+  --pin 0 0 --pin 1 0 --pin 4 2 $(for node in 0 0 1 0 2 2 1 0; do echo --maintain $node 1s 1s; done)
