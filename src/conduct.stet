@@ -23,7 +23,7 @@ pub spec fn Past.has_promise(self, node: NodeId, notice: Notice) -> Bool {
 }
 
 pub spec fn Past.leads_to(self, later: Past) -> Bool {
-  (@node, @layout) == (later.node, later.layout)
+  identical((@node, @layout), (later.node, later.layout))
     and @now <= later.now
     and every each in @heard { later.has_heard(each) }
 }
@@ -103,7 +103,8 @@ pub spec fn may_send(state: State, packet: Packet, past: Past) -> Bool {
         and shards.get(Int(shard)) is some(custody)
         and custody.may_send(:confirm(to, epoch))
     }
-    :to_node(_, :load(_, notice) | :leaving(notice) | :reclaim(_, notice)) => notice == state.notice
+    :to_node(_, :load(_, notice) | :leaving(notice)) => notice == state.notice
+    :to_node(_, :reclaim(node, notice)) => node == past.node and notice == state.notice
     :to_node(to, :promise(promise)) => state.notice == Notice { number: promise.number, away: to }
       and promise.node == past.node
       and (promise.is_giving or every custody in shards { not custody.is_giving_to(to) })
@@ -154,8 +155,9 @@ pub proof fn replay_saves(state: State, effects: [Effect], past: Past) {
 
 pub proof fn replay_notices(state: State, effects: [Effect], past: Past) {
   require every effect in effects {
-    effect is :send(:to_node(_, :load(_, notice) | :leaving(notice) | :reclaim(_, notice)))
-      and notice == state.notice
+    (effect is :send(:to_node(_, :load(_, notice) | :leaving(notice))) and notice == state.notice)
+      or (effect is :send(:to_node(_, :reclaim(node, told)))
+        and (node, told) == (past.node, state.notice))
   }
 
   claim leads(state, effects, past, state)

@@ -42,7 +42,7 @@ pub type Machine {
   // The memory is the disk with the queued saves made, and each queued effect will be allowed when
   // its turn comes.
   claim match @node {
-    some(node) => (node.id, node.layout) == (@id, @layout)
+    some(node) => identical((node.id, node.layout), (@id, @layout))
       and leads(
         State { shards: @saved, notice: @notice },
         effects_in(@queue),
@@ -59,7 +59,7 @@ pub type Machine {
   // No cycle is invoiced before it ends.
   claim every issued in @invoices { @layout.has_ended(issued.invoice.cycle, issued.time) }
 
-  claim every method { @id == old @id and @layout == old @layout }
+  claim every method { @id == old @id and identical(@layout, old @layout) }
 
 spec fn effects_in(queue: Deque<Queued>) -> [Effect] { queue.items().map(queued => queued.effect) }
 
@@ -193,7 +193,7 @@ pub fn Machine.crash(edit self, now: Duration, edit dice: Dice) -> (List<Effect>
   for _ in 0..dice.below(@queue.size + 1) {
     invariant @clock == now
       and @id == old @id
-      and @layout == old @layout
+      and identical(@layout, old @layout)
       and @has_done(done, old self)
 
     done.push(@complete_first())

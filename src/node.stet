@@ -1,7 +1,7 @@
 // The rules that a billing node follows. They use no clock, disk or network: each call is given
 // what happened, and returns what to do about it.
 import ./balancer { Balancer }
-import ./conduct { Past, State, is_state_of, leads, replay_joined, replay_notices }
+import ./conduct { Past, State, is_state_of, leads, replay_joined, replay_later, replay_notices }
 import ./custody { Change, Custody, Event, NodeId, Reply }
 import ./drain { Drain, Promise }
 import ./layout { Layout, ShardId }
@@ -27,7 +27,7 @@ pub type Node {
   drain: Drain = Drain(),
 }
   claim is_state_of(@shards, @id, @layout)
-  claim every method { @id == old @id and @layout == old @layout }
+  claim every method { @id == old @id and identical(@layout, old @layout) }
 
 pub spec fn Node.state(self) -> State { State { shards: @shards, notice: @notice } }
 
@@ -128,7 +128,15 @@ pub fn Node.receive(edit self, take message: ToNode) -> List<Effect> {
       if promise.number == @notice.number { @drain.note_promise(promise) }
       []
     }
-    :reclaim(node, notice) => @learn(notice) + @give_back(node)
+    :reclaim(home, notice) => {
+      spec past = Past { node: @id, layout: @layout, heard: [old message], now: 0s }
+      learning = @learn(notice)
+      spec informed = @state()
+      moving = @give_back(home)
+      proof replay_later(informed, moving, Past { ..past, heard: [] }, past)
+      proof replay_joined((old self).state(), learning, moving, past)
+      learning + moving
+    }
   }
 }
 
@@ -152,11 +160,21 @@ fn Node.promise(self) -> List<Effect> {
 // Returns a node's pinned shards to it. A draining node deals them out with the rest instead, so
 // that it gives nobody more than an even share. Their next owners will be asked too.
 fn Node.give_back(edit self, home: NodeId) -> List<Effect> {
+  proved require @layout.has_node(home)
+
+  spec past = Past { node: old @id, layout: old @layout, heard: [], now: 0s }
+  claim never panics except [next_number, Balancer.note_record]
+  claim leads((old self).state(), result, past, @state())
+
   var effects = List<Effect>()
   if @is_draining() { return effects }
   for at in 0..@shards.size {
+    invariant leads((old self).state(), effects, past, @state())
+
     if @layout.pin_of(ShardId(at)) != home { continue }
-    effects.append(@move_shard(ShardId(at), home))
+    moving = @move_shard(ShardId(at), home)
+    proof replay_joined((old self).state(), effects, moving, past)
+    effects.append(moving)
   }
 
   effects
@@ -183,7 +201,7 @@ pub fn Node.move_shard(edit self, shard: ShardId, to: NodeId) -> List<Effect> {
   require @layout.has_shard(shard) and @layout.has_node(to)
 
   claim every past: Past {
-    if past.layout == @layout { leads((old self).state(), result, past, @state()) }
+    if identical(past.layout, @layout) { leads((old self).state(), result, past, @state()) }
   }
 
   if not @owns(shard) or @notice.away == to { return [] }
@@ -242,7 +260,12 @@ pub fn Node.tick(edit self, now: Duration) -> List<Effect> {
     effects.append(offer)
   }
 
-  moving = if @is_draining() { @continue_drain(now) } else { @reclaim() + @rebalance(now) }
+  requests = @reclaim()
+  proof replay_notices(@state(), requests, past)
+  proof replay_joined((old self).state(), effects, requests, past)
+  effects.append(requests)
+
+  moving = if @is_draining() { @continue_drain(now) } else { @rebalance(now) }
   proof replay_joined((old self).state(), effects, moving, past)
   effects + moving
 }
@@ -294,14 +317,15 @@ fn Node.continue_drain(edit self, now: Duration) -> List<Effect> {
 // Asks for the pinned shards that this node's drain handed over, on every tick until it has them
 // all. They may have moved on since, so every other node is asked.
 fn Node.reclaim(self) -> List<Effect> {
-  if @layout.pins.all((shard, home) => home != @id or @owns(shard)) { return [] }
+  is_missing_any = @layout.pins.any((shard, home) => home == @id and not @owns(shard))
+  if @is_draining() or not is_missing_any { return [] }
   @others().map(id => Effect.send(:to_node(id, :reclaim(@id, @notice))))
 }
 
 fn Node.rebalance(edit self, now: Duration) -> List<Effect> {
   claim every at, custody in @shards { identical(custody.ledger, (old @shards)[at].ledger) }
   claim every past: Past {
-    if past.layout == @layout { leads((old self).state(), result, past, @state()) }
+    if identical(past.layout, @layout) { leads((old self).state(), result, past, @state()) }
   }
 
   match @balancer.tick(now) {
@@ -324,7 +348,7 @@ fn Node.handle(edit self, shard: ShardId, event: Event) -> List<Effect> {
   proved require if event is :move_wanted(to) { @notice.away != to }
 
   claim every past: Past {
-    if past.layout == @layout and explains(past, shard, event) {
+    if identical(past.layout, @layout) and explains(past, shard, event) {
       leads((old self).state(), result, past, @state())
     }
   }

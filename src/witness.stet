@@ -59,7 +59,7 @@ pub spec fn copies(invoices: [Invoice], watched: Record, cycle: Cycle) -> Int {
 // All that happened since `earlier` was that node `at` sent some packets and issued these invoices.
 pub spec fn Witness.follows(self, earlier: Witness, at: Int, issued: [Invoice]) -> Bool {
   (now, then) = (@model, earlier.model)
-  (@layout, @shard, now.watched) == (earlier.layout, earlier.shard, then.watched)
+  identical((@layout, @shard, now.watched), (earlier.layout, earlier.shard, then.watched))
     and earlier.sent.size <= @sent.size
     and identical(@sent[..earlier.sent.size], earlier.sent)
     and (every other in 0..now.nodes.size {
@@ -86,7 +86,7 @@ pub spec fn Witness.has_only_sent(self, effects: [Effect], earlier: Witness) -> 
 // Node `at` has this disk, and has heard only what was sent to it.
 pub spec fn Witness.knows(self, at: Int, disk: [Custody], past: Past) -> Bool {
   0 <= at < @layout.nodes
-    and (past.node, past.layout) == (NodeId(at), @layout)
+    and identical((past.node, past.layout), (NodeId(at), @layout))
     and is_state_of(disk, NodeId(at), @layout)
     and identical(disk[Int(@shard)], @model.nodes[at])
     and every message in past.heard { @was_sent(NodeId(at), message) }
