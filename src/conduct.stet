@@ -55,7 +55,11 @@ pub spec fn after_effect(state: State, effect: Effect, past: Past) -> State? {
     :save(shard, change) => {
       custody = try state.shards.get(Int(shard))
       if not (custody.may_save(change) and has_cause(custody, shard, change, past)) { return none }
-      if change is :release(to) and state.notice.away == to { return none }
+      if change is :release(to)
+          and not may_give(custody.node, shard, to, state.notice, past.layout) {
+        return none
+      }
+
       State { ..state, shards: state.shards.with_item_at(Int(shard), try custody.after(change)) }
     }
     :save_notice(notice) => {
@@ -64,6 +68,21 @@ pub spec fn after_effect(state: State, effect: Effect, past: Past) -> State? {
       State { ..state, notice }
     }
     :send(packet) => if may_send(state, packet, past) { state } else { none }
+  }
+}
+
+// No shard goes to a node in maintenance. A pinned one only goes to its own node, unless the giver
+// is draining.
+pub spec fn may_give(
+  giver: NodeId,
+  shard: ShardId,
+  to: NodeId,
+  notice: Notice,
+  layout: Layout,
+) -> Bool {
+  notice.away != to and match layout.pins.get(shard) {
+    some(home) => to == home or notice.away == giver
+    none => true
   }
 }
 

@@ -1,7 +1,9 @@
 // The rules that a billing node follows. They use no clock, disk or network: each call is given
 // what happened, and returns what to do about it.
 import ./balancer { Balancer }
-import ./conduct { Past, State, is_state_of, leads, replay_joined, replay_later, replay_notices }
+import ./conduct {
+  Past, State, is_state_of, leads, may_give, replay_joined, replay_later, replay_notices,
+}
 import ./custody { Change, Custody, Event, NodeId, Reply }
 import ./drain { Drain, Promise }
 import ./layout { Layout, ShardId }
@@ -196,7 +198,8 @@ fn Node.answer(self, search: Search) -> List<Effect> {
 }
 
 // Starts to hand over a shard. It does nothing unless this node is the owner, or if the receiver is
-// in maintenance as far as this node knows.
+// in maintenance as far as this node knows. Only a drain takes a pinned shard anywhere but its
+// node.
 pub fn Node.move_shard(edit self, shard: ShardId, to: NodeId) -> List<Effect> {
   require @layout.has_shard(shard) and @layout.has_node(to)
 
@@ -205,6 +208,7 @@ pub fn Node.move_shard(edit self, shard: ShardId, to: NodeId) -> List<Effect> {
   }
 
   if not @owns(shard) or @notice.away == to { return [] }
+  if @layout.pin_of(shard) is some(home) and to != home and not @is_draining() { return [] }
   @handle(shard, :move_wanted(to)) + @handle(shard, :offer_due)
 }
 
@@ -345,7 +349,7 @@ fn Node.rebalance(edit self, now: Duration) -> List<Effect> {
 // Every change to a shard is made here.
 fn Node.handle(edit self, shard: ShardId, event: Event) -> List<Effect> {
   proved require is_about(@layout, shard, event)
-  proved require if event is :move_wanted(to) { @notice.away != to }
+  proved require if event is :move_wanted(to) { may_give(@id, shard, to, @notice, @layout) }
 
   claim every past: Past {
     if identical(past.layout, @layout) and explains(past, shard, event) {

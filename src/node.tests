@@ -266,3 +266,13 @@ test "a draining node deals out another's pinned shards evenly, and they go back
   tick(edit nodes, 0, 3s)
   expect [0, 3, 6].all(shard => nodes[0].owns(ShardId(shard)))
 }
+
+test "a node that isn't draining moves a pinned shard to no node but its own" {
+  var nodes = returned_trio()
+  tick(edit nodes, 0, 2.5s, down: [2])
+  expect nodes[0].owns(ShardId(0)) and nodes[0].move_shard(ShardId(0), NodeId(1)).is_empty()
+
+  _ = nodes[2].receive(:notice(node_0_is_back))
+  expect nodes[2].move_shard(ShardId(3), NodeId(1)).is_empty()
+  expect releases(nodes[2].move_shard(ShardId(3), NodeId(0)))
+}

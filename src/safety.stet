@@ -10,6 +10,7 @@ import ./layout { Layout, ShardId }
 import ./machine { Machine }
 import ./messages { Packet, Search }
 import ./notice { Notice }
+import ./pinning { is_told_to_drain, owns, pins_are_kept }
 import ./promises { is_clear, is_issued, is_timely, is_well_informed, promises_are_kept }
 import ./usage { Cycle, Invoice, Record }
 import ./witness { Witness, copies }
@@ -79,8 +80,24 @@ spec fn copies_on(machines: [Machine], watched: Record, cycle: Cycle) -> Int {
   machines.sum(machine => copies(machine.issued(), watched, cycle))
 }
 
+// Each pinned shard that was on its node still is, unless that node had been told to drain.
+spec fn keeps_pins(before: [Machine], after: [Machine]) -> Bool {
+  after.size == before.size and every at, machine in before {
+    is_told_to_drain(machine.disk(), machine.past()) or every shard, home in machine.layout.pins {
+      home != machine.id or not owns(machine.disk(), shard) or owns(after[at].disk(), shard)
+    }
+  }
+}
+
 pub fn Cluster.new(layout: Layout, watched: Record) -> Cluster {
   require layout.has_account(watched.account)
+
+  // A pinned shard starts on its node.
+  claim every machine in result.machines {
+    every shard, home in layout.pins {
+      if layout.has_shard(shard) { owns(machine.disk(), shard) == (home == machine.id) }
+    }
+  }
 
   machines = List.filled_by(layout.nodes, id => Machine(NodeId(id), layout))
   Cluster { machines, witness: Witness(layout, watched) }
@@ -117,6 +134,9 @@ pub fn Cluster.step(edit self, step: Step, edit dice: Dice) {
         <= due
         <= max(before.watched.cycle, @witness.model.closes.size))
 
+  // No load, move, message or crash takes a pinned shard off its node. Only a drain can.
+  claim keeps_pins(old @machines, @machines)
+
   match step {
     :submit(to, record) => @witness.note_submission(to, record)
     :search(to, search) => @witness.note_search(to, search)
@@ -150,6 +170,8 @@ fn Cluster.stop(edit self, at: Size) {
 fn Cluster.finish_effects(edit self, at: Size, is_crash: Bool, edit dice: Dice) {
   proved require at < @machines.size
 
+  claim keeps_pins(old @machines, @machines)
+
   before = @machines[at].saved
   notice = @machines[at].notice
   spec disk = @machines[at].disk()
@@ -157,6 +179,7 @@ fn Cluster.finish_effects(edit self, at: Size, is_crash: Bool, edit dice: Dice) 
   done = if is_crash { machine.crash(@now, edit dice).0 } else { machine.complete(@now) }
   prove is_well_informed(disk, @machines[at].past(), @notice)
   proof promises_are_kept(disk, done, @machines[at].past(), @notice)
+  proof pins_are_kept(disk, done, @machines[at].past(), @notice)
   @witness.note_all(at, done, before, notice, proof_only(@machines[at].past()))
 }
 
