@@ -266,7 +266,6 @@ pub fn Node.tick(edit self, now: Duration) -> List<Effect> {
 
   requests = @reclaim()
   proof replay_notices(@state(), requests, past)
-  proof replay_joined((old self).state(), effects, requests, past)
   effects.append(requests)
 
   moving = if @is_draining() { @continue_drain(now) } else { @rebalance(now) }

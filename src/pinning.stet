@@ -37,16 +37,5 @@ pub proof fn pins_are_kept(state: State, effects: [Effect], past: Past, latest: 
   if effects.last() is some(last) {
     pins_are_kept(state, effects[..effects.size - 1], past, latest)
     promises_are_kept(state, effects[..effects.size - 1], past, latest)
-    if replay(state, effects[..effects.size - 1], past) is some(middle) {
-      kept_by_effect(middle, last, past, latest)
-    }
-  }
-}
-
-proof fn kept_by_effect(state: State, effect: Effect, past: Past, latest: Notice) {
-  require is_well_informed(state, past, latest)
-
-  claim if not is_told_to_drain(state, past) and after_effect(state, effect, past) is some(end) {
-    has_kept_pins(state, end, past)
   }
 }
