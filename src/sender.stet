@@ -17,7 +17,7 @@ type Pending { record: Record, made_at: Duration, sent_at: Duration, wait: Durat
 
 pub type Sender {
   id: SenderId,
-  layout: Layout,
+  layout: Layout,       // without its pins, which only decide the first routes
   routes: List<Route>,  // by shard
   pending: Map<RecordId, Pending> = Map(),
   next_sequence: Int = 0,
@@ -56,7 +56,9 @@ spec fn Sender.asks(self, packet: Packet, node: Int, shard: ShardId) -> Bool {
 pub fn Sender.new(id: SenderId, layout: Layout) -> Sender {
   routes =
     List.filled_by(layout.shards, at => Route { epoch: 0, owner: layout.first_owner(ShardId(at)) })
-  Sender { id, layout, routes }
+
+  // There may be 100,000 senders, so a copy of the pins in each would take a lot of memory.
+  Sender { id, layout: Layout { ..layout, pins: Map() }, routes }
 }
 
 pub fn Sender.is_idle(self) -> Bool { @pending.is_empty() }
