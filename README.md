@@ -50,12 +50,25 @@ node 3 serving 1 3 7 10 11 13 15
 
 A node is `serving`, `draining`, `stopped` or `crashed`. A last line, `moving`, lists any shards that have no owner.
 
+To keep a big customer on the node that was sized for it, `--pin SHARD NODE` starts a shard there and keeps it there, however uneven the load is and through any crash. It can be repeated, and `nodes` shows a pinned shard with a star:
+
+    tmp/rebalancer nodes --at 40s --scenario calm --pin 1 2 --pin 4 2
+
+```text
+node 0 serving 0 8 12
+node 1 serving 5 9 13
+node 2 serving 1* 2 4* 6
+node 3 serving 3 7 10 11 14 15
+```
+
+A pinned shard's records still count toward its node's load, so a busy node gives its other shards away instead. It only leaves for its node's `--maintain`: the drain hands it over, and it comes back once the node is in service again. The audit fails if a run ends with it anywhere else. Pinning one shard to two nodes is refused, and so is a `--move` of a pinned shard to any node but its own.
+
 | `--scenario` | Faults |
 |-|-|
 | `calm` | none |
 | `lossy` | 20% of messages are lost, 20% repeated, and 20% held up for as long as 5s |
 | `crashy` | a node crashes about every 15s, for as long as 10s |
-| `straddle` | a shard that has accounts moves as each cycle closes, and its giver, its receiver or both crash |
+| `straddle` | a shard that has accounts and isn't pinned moves as each cycle closes, and its giver, its receiver or both crash |
 | `storm` (the default) | all of those |
 
 `--help` lists the options for the cluster's size, the usage and each fault. The exit code is 1 if the audit fails, 2 for a wrong command line, and 3 if output was lost.
@@ -78,8 +91,9 @@ Several large values together can still be slow, or use up the memory. A run is 
 - **The ledger moves with the shard** (src/ledger.stet). It has the unbilled records, the ids already accepted and the next cycle to invoice, so a new owner neither repeats nor skips anything. Its copies share their memory (src/pages.stet), which keeps a long run's offers and restarts cheap.
 - **A node saves before it replies** (src/node.stet). A former owner never acknowledges a record. It tells the sender where the shard went, and the sender retries until an owner does (src/sender.stet).
 - **A sender can find the owner by itself** (src/sender.stet). Once a record has waited 5s, the sender asks every node who owns the shards that it has records for, and asks again every 5s. Only an owner answers, so a former owner that's down holds nothing up.
-- **Nodes compare loads every 5s** (src/balancer.stet, src/planner.stet). A busy one gives an idle one the shard that best evens them out.
+- **Nodes compare loads every 5s** (src/balancer.stet, src/planner.stet). A busy one gives an idle one the unpinned shard that best evens them out.
 - **A draining node collects promises** (src/drain.stet). It tells every other node that it's leaving. Each saves that, starts no more moves to it, and replies, saying whether one is still on its way. The leaver deals its shards out to the nodes that have replied, and stops when all have nothing on the way and its own offers are confirmed. So it waits for any node that's down. The others learn that it's back from its next load, or from an order to move a shard to it.
+- **A node reclaims its pinned shards** (src/node.stet). Once it's back in service, it asks every other node for them on each tick, until it has them all. It can tell from its disk which are missing, so a crash at either end only delays their return.
 
 src/simulator.stet drives those rules, and src/audit.stet judges the result.
 
@@ -94,6 +108,7 @@ src/safety.stet runs a cluster of any size on the simulator's real nodes, save q
 - An acknowledged record is on its own cycle's invoice, or on the next one if that was issued before the record arrived. Until that cycle is closed, it's in the up-to-date ledger.
 - An invoice's total is the sum of its records, and just the ones from earlier cycles are marked late.
 - While a node is stopped for maintenance, it owns no shard, and none is on its way to it or from it. That includes shards with no accounts.
+- A pinned shard starts on its node. Whenever it's there, no load, move, message or crash takes it off, unless that node is draining or has heard that it's to drain.
 
 These hold of each part, wherever the program uses it:
 
@@ -102,7 +117,7 @@ These hold of each part, wherever the program uses it:
 - Making a change never panics, in memory or on the disk, unless a 64-bit epoch or cycle number overflows. Each account is in exactly one shard, and a record only reaches the ledger that has its account.
 - A sender gives each record a new id and the cycle that's under way. It resends just the records that it made, unchanged, and gives one up only for its own acknowledgment.
 - A sender's tick asks every node about each record that has waited 5s, unless it searched in the last 5s. An owner answers if the sender's route is older than its own, and a newer route sends all of that shard's waiting records to the node that it names.
-- The shard chosen to even out two nodes leaves both with less measured load than the busier one had.
+- The shard chosen to even out two nodes isn't pinned, and leaves both with less measured load than the busier one had.
 
 The proof is in layers. src/conduct.stet says what a node may save and send, and src/node.stet and src/machine.stet are proved to keep to that. src/shard_model.stet proves the protocol for one shard, and src/witness.stet matches each real effect to one of its steps.
 
@@ -119,13 +134,14 @@ The proof is in layers. src/conduct.stet says what a node may save and send, and
 
 - A machine panics if it's stopped before its node is drained.
 - A node panics on a message that isn't well formed, or a move to a node or of a shard that doesn't exist. A machine panics if time goes backward.
-- The audit checks the billing and ownership rules again on every run, that no node stopped too soon, and that the cluster caught up and every drain ended.
+- The audit checks the billing and ownership rules again on every run, that no node stopped too soon, that the cluster caught up and every drain ended, and that each pinned shard ended on its node.
 
 ## What's only tested
 
 - That the cluster catches up once failures clear: every record is acknowledged, every move finishes and every cycle is closed.
 - That a shard's owner, once it has run for 15s with no message lost or held up, has every record that was made before then, whichever other nodes are down. The steps of a search are proved, but not how long they take together, or how many messages they add.
 - That a drain ends, within 5s if nothing goes wrong, spreads its shards evenly and gives none to a node that was already down. Also the order and length of the stops, and that moves and straddles keep away from a node in maintenance.
+- That a pinned shard comes back after its node's maintenance, and that only a drain moves it anywhere else meanwhile. Also that senders start with its route, that its records count toward the load, that straddles pick other shards, and which pins are refused.
 - When senders retry and which route a retry follows, and when and between which nodes shards are rebalanced.
 - That the simulator makes the faults that each scenario and option promises, that straddles land inside a move, and that planned moves keep their order.
 - That a run's time grows in step with its length.
