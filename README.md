@@ -105,10 +105,10 @@ src/safety.stet runs a cluster of any size on the simulator's real nodes, save q
 - An account never has two invoices for a cycle, and has one for each cycle that its shard's owner has closed.
 - No cycle is invoiced before it ends.
 - No record is billed twice, on another account's invoice, or without having been submitted.
-- An acknowledged record is on its own cycle's invoice, or on the next one if that was issued before the record arrived. Until that cycle is closed, it's in the up-to-date ledger.
+- An acknowledged record goes on its own cycle's invoice. If it arrived too late for that, it goes on its account's next invoice to be issued, which may be many cycles later. Until then, it's in the up-to-date ledger.
 - An invoice's total is the sum of its records, and just the ones from earlier cycles are marked late.
 - While a node is stopped for maintenance, it owns no shard, and none is on its way to it or from it. That includes shards with no accounts.
-- A pinned shard starts on its node. Whenever it's there, no load, move, message or crash takes it off, unless that node is draining or has heard that it's to drain.
+- A pinned shard starts on its node. Whenever it's there, no load, move, message or crash takes it off, except from when that node hears that it's to drain until it has saved that it's back in service.
 
 These hold of each part, wherever the program uses it:
 
@@ -126,7 +126,7 @@ The proof is in layers. src/conduct.stet says what a node may save and send, and
 - They assume that messages aren't forged or damaged, that no two senders have the same id, that clocks agree, and that a save is whole and honest. `--lying-disks` breaks the last of those on purpose.
 - They assume that a node stops only in its own turn, and that no maintenance begins or ends until it has restarted. That the simulator keeps to this is only tested.
 - They say what never goes wrong, and not that anything finishes.
-- They end at the machines. The simulator's loop, which carries packets between them and gathers their invoices, is only tested.
+- They end at the machines. Setting those up from the command line, pins included, is only tested. So is the simulator's loop, which carries packets between them and gathers their invoices.
 - The rule about owners leaves out a shard that has no accounts.
 - They're about the steps that don't panic. Beyond making a change, it's proved that receiving a well-formed message and finishing queued effects panic only if a counter overflows, and that nodes send only well-formed messages. A tick's arithmetic, in totals and rebalancing, isn't proved to fit.
 
@@ -141,7 +141,8 @@ The proof is in layers. src/conduct.stet says what a node may save and send, and
 - That the cluster catches up once failures clear: every record is acknowledged, every move finishes and every cycle is closed.
 - That a shard's owner, once it has run for 15s with no message lost or held up, has every record that was made before then, whichever other nodes are down. The steps of a search are proved, but not how long they take together, or how many messages they add.
 - That a drain ends, within 5s if nothing goes wrong, spreads its shards evenly and gives none to a node that was already down. Also the order and length of the stops, and that moves and straddles keep away from a node in maintenance.
-- That a pinned shard comes back after its node's maintenance, and that only a drain moves it anywhere else meanwhile. Also that senders start with its route, that its records count toward the load, that straddles pick other shards, and which pins are refused.
+- That a node learns that its maintenance is over and gets its pinned shards back, and that only a drain moves them anywhere else meanwhile.
+- That senders start with a pinned shard's route, that its records count toward the load, that a busy node gives the best of its other shards instead, that straddles pick other shards, and which pins are refused.
 - When senders retry and which route a retry follows, and when and between which nodes shards are rebalanced.
 - That the simulator makes the faults that each scenario and option promises, that straddles land inside a move, and that planned moves keep their order.
 - That a run's time grows in step with its length.
