@@ -29,3 +29,6 @@ compare "--scenario calm --shards 1 --cycles 1" \
 
 # Every close has a move and a restart, with few records to bill but ever more ids.
 compare "--scenario straddle --max-downtime 0s --cycle-length 2s" "--cycles 400" "--cycles 6400"
+
+# The storm, with many senders that make few records each.
+compare "--senders 2000 --crash-every 200ms --max-downtime 0s" "--cycles 12" "--cycles 192"
