@@ -32,3 +32,10 @@ compare "--scenario straddle --max-downtime 0s --cycle-length 2s" "--cycles 400"
 
 # The storm, with many senders that make few records each.
 compare "--senders 2000 --crash-every 200ms --max-downtime 0s" "--cycles 12" "--cycles 192"
+
+# Each restart shares all the ids with the disk, and then adds to them, however they're spread over
+# the senders.
+restarts="--scenario crashy --crash-every 50ms --max-downtime 0s --nodes 1 --shards 1"
+for senders in 1 10 100 1000 10000 100000; do
+  compare "$restarts --senders $senders --rate 1000 --cycle-length 1s" "--cycles 20" "--cycles 320"
+done
