@@ -1,9 +1,19 @@
 // A list of records and a set of ids that are cheap to copy. A ledger is copied for each offer and
 // each restart, and only grows, so its copies share their pages until one of them changes a page.
+//
+// New items go in the last page, which is small, so the first change after a copy is cheap too.
+// Full pages are joined into ever larger ones, so there are never more than a few.
 import ./usage { Record, RecordId }
 
+const sequences_per_volume = 8192
+
+// The last page is full at these sizes.
 const records_per_page = 512
-const sequences_per_page = 4096
+const ids_per_page = 4096
+
+// A page is joined to the one before, unless that's this many times as large. So a large page
+// seldom changes, and copying it then costs little for each item that's added.
+const page_ratio = 8
 
 pub type RecordList { pages: List<Frozen<List<Record>>> = [] }
 
@@ -33,24 +43,67 @@ pub fn RecordList.push(edit self, record: Record) {
   if @pages.last() is some(last) and last.value.size < records_per_page {
     @pages[@pages.size - 1].edit_value(page => page.push(record))
   } else {
+    @join_pages()
     @pages.push(Frozen.of(List.filled(1, record)))
   }
 }
 
-// Senders number their records in order, so new ids go in a few recent pages.
-pub type IdSet { pages: Map<Int, Frozen<Set<RecordId>>> = Map() }
+fn RecordList.join_pages(edit self) {
+  claim @items() == old @items()
+
+  while should_join(@pages.map(page => page.value.size)) {
+    invariant @items() == old @items()
+
+    last = @pages.remove(@pages.size - 1)
+    @pages[@pages.size - 1].edit_value(page => page.extend(last.value))
+  }
+}
+
+// Senders number their records in order, so new ids go in a few recent volumes.
+pub type IdSet { volumes: Map<Int, Frozen<Volume>> = Map() }
 
 pub fn IdSet.new() -> IdSet { IdSet {} }
 
 pub fn IdSet.has(self, id: RecordId) -> Bool {
-  @pages.get(page_of(id)) is some(page) and page.value.has(id)
+  @volumes.get(volume_of(id)) is some(volume) and volume.value.has(id)
 }
 
 pub fn IdSet.add(edit self, id: RecordId) {
   claim every other: RecordId { @has(other) == (other == id or (old self).has(other)) }
 
-  edit page = @pages.get_or_insert_by(page_of(id), () => Frozen.of(Set<RecordId>()))
-  _ = page.edit_value(ids => ids.add(id))
+  edit volume = @volumes.get_or_insert_by(volume_of(id), () => Frozen.of(Volume {}))
+  volume.edit_value(ids => ids.add(id))
 }
 
-fn page_of(id: RecordId) -> Int { id.sequence / sequences_per_page }
+fn volume_of(id: RecordId) -> Int { id.sequence / sequences_per_volume }
+
+// The ids in one range of sequence numbers. With many senders, that's all the ids of a run.
+type Volume { pages: List<Frozen<Set<RecordId>>> = [] }
+
+fn Volume.has(self, id: RecordId) -> Bool { @pages.any(page => page.value.has(id)) }
+
+fn Volume.add(edit self, id: RecordId) {
+  claim every other: RecordId { @has(other) == (other == id or (old self).has(other)) }
+
+  if @pages.last() is some(last) and last.value.size < ids_per_page {
+    _ = @pages[@pages.size - 1].edit_value(page => page.add(id))
+  } else {
+    @join_pages()
+    @pages.push(Frozen.of(Set.of([id])))
+  }
+}
+
+fn Volume.join_pages(edit self) {
+  claim every id: RecordId { @has(id) == (old self).has(id) }
+
+  while should_join(@pages.map(page => page.value.size)) {
+    invariant every id: RecordId { @has(id) == (old self).has(id) }
+
+    last = @pages.remove(@pages.size - 1)
+    @pages[@pages.size - 1].edit_value(page => page.add_all(last.value))
+  }
+}
+
+fn should_join(page_sizes: [Int]) -> Bool {
+  page_sizes.last_items(2) is [before, last] and before < last * page_ratio
+}
