@@ -13,7 +13,7 @@ import ./node { Effect }
 import ./notice { Notice }
 import ./scenario { PlannedMaintenance, Scenario }
 import ./sender { Sender }
-import ./usage { Cycle }
+import ./usage { Cycle, SenderId }
 import ./workload { Usage, Workload }
 
 const tick_interval = 500ms
@@ -65,6 +65,7 @@ type Simulation {
   agenda: Agenda<Happening> = Agenda.new(),
   workload: Workload,
   senders: List<Sender>,
+  busy_senders: Set<SenderId> = Set(),  // no other has a record waiting, so no other needs a tick
   network: Network,
   machines: List<Machine>,
   disk_dice: Dice,
@@ -159,7 +160,8 @@ fn Simulation.tick(edit self) {
   now = @now
   @stop_if_drained()
   for id in 0..@machines.size { @on_node(NodeId(id), :tick) }
-  for id in 0..@senders.size { @send_all(@senders[id].tick(now)) }
+  @busy_senders.retain(id => not @senders[id].is_idle())
+  for id in @busy_senders.keys().sorted() { @send_all(@senders[id].tick(now)) }
   @agenda.add(now + tick_interval, :tick)
 }
 
@@ -170,6 +172,7 @@ fn Simulation.schedule_usage(edit self) {
 
 fn Simulation.submit(edit self, usage: Usage) {
   (record, packet) = @senders[usage.sender].submit(usage.account, usage.units, @now)
+  @busy_senders.add(usage.sender)
   @audit.note_usage(record)
   @counts.records += 1
   @send(packet)
