@@ -349,6 +349,14 @@ test "a pinned shard leaves for its node's maintenance, and then comes back" wit
   })
 }
 
+test "a draining node keeps its pinned shard while it waits for a node that's down" with scenarios {
+  options = "--scenario calm --nodes 3 --shards 5 --pin 1 1 --crash 2 1s 10m --maintain 1 10s 5s"
+  with_tool(() => {
+    expect run_command("nodes --at 5m {options}")
+      == CommandResult { stdout: "node 0 serving 0 3 4\nnode 1 draining 1*\nnode 2 crashed 2\n" }
+  })
+}
+
 test "senders know where a pinned shard starts, and that isn't a move" with scenarios {
   options = "--scenario calm --pin 0 1 --pin 1 0 {tiny}"
   with_tool(() => {
