@@ -229,6 +229,26 @@ test "a draining node bills the shards that it still owns, and doesn't rebalance
   expect invoiced(node.tick(1m)) == [(0, 0), (2, 0)]
 }
 
+// Each tick says whether node 1 and node 2 are down for it.
+test "a drain keeps its own pinned shards until all have answered, and holds up no others" (
+  pins: [Bool; 4],
+  ticks: List<(Bool, Bool)>,
+) {
+  pinned = [0, 3, 6, 9].filter(shard => pins[shard / 3])
+  var nodes = draining_trio(pinned), unpinned = draining_trio(), answered = Set<Int>()
+  for at, (is_1_down, is_2_down) in ticks {
+    down = [1, 2].filter(id => if id == 1 { is_1_down } else { is_2_down })
+    tick(edit nodes, 0, 500ms * at, down)
+    tick(edit unpinned, 0, 500ms * at, down)
+    for shard in [0, 3, 6, 9] {
+      expect nodes[0].owns(ShardId(shard))
+        == if pinned.has(shard) { answered.size < 2 } else { unpinned[0].owns(ShardId(shard)) }
+    }
+
+    answered.extend([1, 2].filter(id => not down.has(id)))
+  }
+}
+
 const node_0_is_back = Notice { number: 4 }
 
 // Node 0 has drained and is back. Of its pinned shards, node 1 has 0 and 6, and node 2 has 3.

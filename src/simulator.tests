@@ -891,15 +891,23 @@ fn with_pins(scenario: Scenario, pins: [(u8, u8)]) -> Scenario {
 
 // Checks the rules of pins against a run's history, without the audit's help.
 fn expect_pins_kept(scenario: Scenario, outcome: Outcome) {
+  outages = outages_in(outcome)
   for shard, home in scenario.layout.pins {
-    var owner: NodeId? = home, draining: NodeId? = none
+    var owner: NodeId? = home, draining: NodeId? = none, began_at = 0s
     for entry in outcome.history {
       if entry.event.is_about_other(shard) { continue }
       match entry.event {
-        :began_drain(node) => draining = node
+        :began_drain(node) => {
+          draining = node
+          began_at = entry.time
+        }
         :stopped(_) => draining = none
         :released(giver, _, to) => {
           expect owner.take() == giver and (draining == giver or to == home)
+
+          // A node that has been down for all of the drain can't have answered it.
+          expect giver != home
+            or not outages.any(outage => outage.from <= began_at and entry.time <= outage.until)
         }
         :adopted(node, _, _) => owner = node
         :invoiced(node, _, _) => { expect owner == node }
