@@ -1,8 +1,5 @@
 # Notes
 
-## Open questions about the spec
-- What should `--maintain` do to a node that has pinned shards? The ticket for `--pin` doesn't say. A shard stays "for as long as NODE can keep it", and a stopped node can't keep one (rule 11). So a drain hands pinned shards over like any others, and they return once the node is back in service.
-
 ## Rules that must always hold
 1. Usage that was acknowledged is billed: it's on an invoice of its own account, wherever it was first sent.
 2. Nobody is billed twice for one record, or for usage that never happened.
@@ -18,7 +15,7 @@
 12. A draining node gives no shard to a node that has been down since before the drain began.
 13. With every node running, and no message lost or held up, a drain ends within 5s, and gives no node more than an even share of its shards, rounded up.
 14. One node is in maintenance at a time, in order of TIME and then of the command line.
-15. Only its own node's drain takes a pinned shard off that node. Uneven load and crashes never do.
+15. Only its own node's drain takes a pinned shard off that node, and not until every other node has answered that drain. Uneven load and crashes never do.
 16. Every run ends with each pinned shard on its node.
 
 ## Other rules
@@ -46,7 +43,7 @@
 - `--move` waits until a running node that isn't draining owns the shard, and until its receiver isn't in maintenance. A shard's moves keep their order. One to the node that already owns it does nothing. A crash can still lose the move before it's saved.
 - A node is in maintenance from when it begins to drain until it's back in service. One that's down when its turn comes isn't yet, but later turns wait for it.
 - A `--maintain` comes before a `--move` or a `--crash` with the same TIME. When a node is back in service, the moves that waited for it start before the next drain does.
-- A drain needs an answer from every other node, so it waits for any that's down. It hands its shards over once all have answered, or after 1s to those that have. A node that crashes after answering may still be given one. A draining node takes no part in rebalancing.
+- A drain needs an answer from every other node, so it waits for any that's down. It hands its shards over once all have answered. After 1s, it hands all but its own pinned shards to those that have. Its own crash makes it ask them all again. A node that crashes after answering may still be given one. A draining node takes no part in rebalancing.
 - Senders aren't told of a drain. One that still sends to the stopped node finds the new owner by searching, after 5s, so a stop in the last seconds of a cycle makes some records late.
 - A stopped node that a `--crash` keeps down is shown as `stopped` until it's back in service, and that crash isn't counted. A draining node that's down is shown as `crashed`.
 - The end of a stop is traced as `is back in service`, and not as a restart.

@@ -61,7 +61,7 @@ node 2 serving 1* 2 4* 6
 node 3 serving 3 7 10 11 14 15
 ```
 
-A pinned shard's records still count toward its node's load, so a busy node gives its other shards away instead. It only leaves for its node's `--maintain`: the drain hands it over, and it comes back once the node is in service again. The audit fails if a run ends with it anywhere else. Pinning one shard to two nodes is refused, and so is a `--move` of a pinned shard to any node but its own.
+A pinned shard's records still count toward its node's load, so a busy node gives its other shards away instead. It only leaves for its node's `--maintain`: the node keeps and serves it until every other node has answered the drain, and then lends it to one of them. It comes back once its node is in service again. A lent shard still waits if its borrower crashes, and can't come back until that has restarted. The audit fails if a run ends with it anywhere else. Pinning one shard to two nodes is refused, and so is a `--move` of a pinned shard to any node but its own.
 
 | `--scenario` | Faults |
 |-|-|

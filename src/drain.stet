@@ -3,7 +3,8 @@
 //  2. Each saves that notice, after which it starts no move to the leaver, and replies with a
 //     promise. That says whether a move that it had already started is still unconfirmed.
 //  3. The leaver deals its shards out to the nodes that have replied, and keeps asking any node
-//     that has yet to reply with nothing on its way.
+//     that has yet to reply with nothing on its way. It keeps the shards that are pinned to it until
+//     all have replied, since it can't stop before then anyway.
 //  4. It may stop once every node has, and its own offers are all confirmed.
 // Only the notice is saved. After a crash, the leaver just asks again.
 import ./custody { NodeId }
@@ -29,11 +30,14 @@ pub fn Drain.note_promise(edit self, promise: Promise) {
   if not promise.is_giving { @cleared.add(promise.node) }
 }
 
-// Returns true if it's time to hand shards over. `others` is how many nodes could reply.
+// `others` is how many nodes could reply.
+pub fn Drain.has_every_reply(self, others: Int) -> Bool { @receivers.size == others }
+
+// Returns true if it's time to hand shards over.
 pub fn Drain.tick(edit self, now: Duration, others: Int) -> Bool {
   since = @first_tick else now
   @first_tick = since
-  @receivers.size == others or now - since >= wait_for_promises
+  @has_every_reply(others) or now - since >= wait_for_promises
 }
 
 // The nodes take turns, so none gets more than an even share.

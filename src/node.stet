@@ -291,7 +291,8 @@ spec fn is_tended(
   }
 }
 
-// Asks for the promises that are missing, and hands over every shard that this node owns.
+// Asks for the promises that are missing, and hands over every shard that this node owns. Those
+// that are pinned to it wait until every other node has replied.
 fn Node.continue_drain(edit self, now: Duration) -> List<Effect> {
   spec past = Past { node: old @id, layout: old @layout, heard: [], now }
   claim every at, custody in @shards { identical(custody.ledger, (old @shards)[at].ledger) }
@@ -300,7 +301,8 @@ fn Node.continue_drain(edit self, now: Duration) -> List<Effect> {
   var effects = @others()
     .filter(id => not @drain.cleared.has(id))
     .map(id => Effect.send(:to_node(id, :leaving(@notice))))
-  if not @drain.tick(now, others: @layout.nodes - 1) { return effects }
+  others = @layout.nodes - 1
+  if not @drain.tick(now, others) { return effects }
   for at in 0..@shards.size {
     invariant leads((old self).state(), effects, past, @state())
     invariant every each, custody in @shards {
@@ -308,6 +310,7 @@ fn Node.continue_drain(edit self, now: Duration) -> List<Effect> {
     }
 
     if not @owns(ShardId(at)) { continue }
+    if @layout.pin_of(ShardId(at)) == @id and not @drain.has_every_reply(others) { continue }
     receiver = @drain.next_receiver() else break
     moving = @move_shard(ShardId(at), receiver)
     proof replay_joined((old self).state(), effects, moving, past)
