@@ -392,6 +392,15 @@ test "a move to a node in maintenance waits until it's back in service" with sce
   })
 }
 
+// With this seed, the crash loses the first moves of shards 0 and 3.
+test "a move that a crash loses starts again, ahead of its shard's next" with scenarios {
+  options = "--seed 4 --scenario calm --nodes 3 --shards 4 --accounts 1 --crash 0 5s 1s"
+  with_tool(() => {
+    expect run_command("nodes --at 20s --move 0 1 5s --move 0 2 5s --move 3 1 5s {options}")
+      == CommandResult { stdout: "node 0 serving\nnode 1 serving 1 3\nnode 2 serving 0 2\n" }
+  })
+}
+
 test "a node that crashes while draining carries on, and a crash can lengthen its stop"
     with scenarios {
   options = "--scenario calm --maintain 1 1s 2s --crash 1 1.1s 1s --crash 1 4s 4s {tiny}"
