@@ -16,7 +16,8 @@ fn small(seed: Int) -> Scenario {
 
 const bad_weather = Weather { loss: 30, repeat: 30, delay: 30, max_delay: 4s }
 
-// Checks the invoices on the disks against the scenario's usage, without the audit's help.
+// Checks the invoices on the disks against the scenario's usage, and the history against its moves,
+// without the audit's help.
 fn expect_sound(scenario: Scenario, outcome: Outcome) {
   expect outcome.violations == []
 
@@ -36,6 +37,24 @@ fn expect_sound(scenario: Scenario, outcome: Outcome) {
   }
 
   expect unbilled.all(units => units == 0)
+  expect_moves_made(scenario, outcome)
+}
+
+// Each planned move finds its shard on its node or gets it there, in order, whatever else moves it.
+fn expect_moves_made(scenario: Scenario, outcome: Outcome) {
+  for shard, moves in scenario.moves.sorted_by(move => move.time).group_by(move => move.shard) {
+    var owner = scenario.layout.first_owner(shard), done = 0
+    for entry in outcome.history {
+      if entry.event.is_about_other(shard) { continue }
+      if entry.event is :adopted(node, _, _) { owner = node }
+      if entry.event is not :released(_, _, _) { continue }
+      while moves.get(done) is some(move) and move.to == owner and move.time <= entry.time {
+        done += 1
+      }
+    }
+
+    expect moves[done..].all(move => move.to == owner)
+  }
 }
 
 test "all usage is billed once, over a bad network" (seed: Int) {
@@ -505,8 +524,12 @@ test "crashes come as often as asked, while there's a running node to crash" (se
 
 // Returns the first moment from `time` on when a node is running.
 fn next_up(node: NodeId, time: Duration, outages: [Outage]) -> Duration {
-  outage = outages.first_where(each => each.node == node and each.from <= time <= each.until)
-  outage?.until else time
+  var up = time
+  for outage in outages {
+    if outage.node == node and outage.from <= up <= outage.until { up = outage.until }
+  }
+
+  up
 }
 
 // Chance could explain any spread of nine records, so the nodes make no moves of their own.
@@ -515,12 +538,15 @@ test "each shard's planned moves happen in order, as soon as a running node owns
   moves: List<(u8, u8, Tenths)>,
   crashes: List<(u8, Tenths, Tenths)>,
   is_stormy: Bool,
+  is_crashy: Bool,
 ) {
   scenario = Scenario {
     ..small(seed),
     cycles: 1,
     demand: Demand { senders: 2, rate: 3, hot_share: 0 },
     weather: if is_stormy { bad_weather } else { Weather {} },
+    crash_every: if is_crashy { 20ms } else { none },  // often enough to hit most saves
+    max_downtime: 50ms,
     crashes: planned_crashes(crashes),
     moves: moves.map(((shard, to, time)) => PlannedMove {
       shard: ShardId(Int(shard) % 2),
@@ -538,23 +564,19 @@ test "each shard's planned moves happen in order, as soon as a running node owns
     adoptions = history.filter(entry => entry.event is :adopted(_, _, _))
     planned = scenario.moves.filter(move => move.shard == shard).sorted_by(move => move.time)
 
-    // A crash that loses a save may lose a move, but the others still keep their order.
-    if history.any(entry => entry.event is :crashed(_, lost) and lost > 0) {
-      var left = planned.map(move => move.to)
-      for to in receivers_of(shard, outcome) {
-        left.remove_range(0, 1 + (left.find(to) else panic("a move was out of order")))
-      }
-
-      continue
-    }
-
     var owner = scenario.layout.first_owner(shard), owned_since = 0s, done = 0
     for move in planned {
       if move.to == owner { continue }
       expect releases[done].event == :released(owner, shard, move.to)
 
-      // A save takes up to 30ms.
-      due = next_up(owner, max(move.time, owned_since), outages)
+      // A save takes up to 30ms, and a crash in that time may make the move start again.
+      var due = next_up(owner, max(move.time, owned_since), outages)
+      for entry in history[..history.find(releases[done]) else panic("not in the history")] {
+        if entry.event is :crashed(node, lost) and node == owner and lost > 0 {
+          if entry.time <= due + 30ms { due = max(due, next_up(owner, entry.time, outages)) }
+        }
+      }
+
       expect move.time <= releases[done].time <= due + 30ms
 
       owner = move.to
