@@ -17,6 +17,8 @@
 14. One node is in maintenance at a time, in order of TIME and then of the command line.
 15. Only its own node's drain takes a pinned shard off that node, and not until every other node has answered that drain. Uneven load and crashes never do.
 16. Every run ends with each pinned shard on its node.
+17. Every `--move` gets its shard to its node, in order, whichever nodes crash. One that was saved is never repeated.
+18. A run's time grows in step with its length, however many senders it has.
 
 ## Other rules
 - Nodes, shards, accounts, senders and cycles are numbered from 0. Record `2-17` is sender 2's record number 17.
@@ -40,7 +42,7 @@
 - Rebalancing needs a gap of over a quarter of the busier node's load, which is also more than chance would explain. A node that has just started or taken part in a move sits out until it has measured a whole 5s window. It may still be given a shard, by a node that had already heard its load.
 - Faults stop 1s after the last cycle with usage, or at the last TIME of a `--move`, `--crash` or `--maintain` if that's later. The run goes on until everything is billed, all maintenance is over and every pinned shard is on its node, and any further cycles get invoices too.
 - A run fails the audit if it still has work two cycles, a minute and a second per node after the last crash, stop or delay is over and the last `--move` and drain have begun. A drain that's still going then has never ended.
-- `--move` waits until a running node that isn't draining owns the shard, and until its receiver isn't in maintenance. A shard's moves keep their order. One to the node that already owns it does nothing. A crash can still lose the move before it's saved.
+- `--move` waits until a running node that isn't draining owns the shard, and until its receiver isn't in maintenance. A shard's moves keep their order. One to the node that already owns it does nothing. One that a crash loses before it's saved waits and starts again, ahead of its shard's later moves. A straddle's move isn't started again.
 - A node is in maintenance from when it begins to drain until it's back in service. One that's down when its turn comes isn't yet, but later turns wait for it.
 - A `--maintain` comes before a `--move` or a `--crash` with the same TIME. When a node is back in service, the moves that waited for it start before the next drain does.
 - A drain needs an answer from every other node, so it waits for any that's down. It hands its shards over once all have answered. After 1s, it hands all but its own pinned shards to those that have. Its own crash makes it ask them all again. A node that crashes after answering may still be given one. A draining node takes no part in rebalancing.

@@ -398,6 +398,10 @@ test "a move that a crash loses starts again, ahead of its shard's next" with sc
   with_tool(() => {
     expect run_command("nodes --at 20s --move 0 1 5s --move 0 2 5s --move 3 1 5s {options}")
       == CommandResult { stdout: "node 0 serving\nnode 1 serving 1 3\nnode 2 serving 0 2\n" }
+
+    events = run_command("trace --move 0 1 5s --move 0 2 5s --move 3 1 5s {options}").stdout
+    expect events.contains("loses 2 unsaved")
+      and events.contains("node 1 adopts shard 0, at epoch 1")
   })
 }
 

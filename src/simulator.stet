@@ -73,6 +73,7 @@ type Simulation {
   down_until: List<Duration>,  // by node
   quiet_at: Duration,  // when the last crash, stop, delay and wait of a move or drain are over
   waiting_moves: List<Deque<NodeId>>,  // by shard, the planned moves that are due, in order
+  unsaved_moves: List<Deque<(ShardId, NodeId)>>,  // by giver, those that a crash could still lose
   due_maintenance: Deque<PlannedMaintenance> = Deque(),  // in order, until its node stops
   notice: Notice = Notice {},  // the latest, which says who's in maintenance
   own_notices: List<Notice>,  // by node, the latest that was about it
@@ -110,6 +111,7 @@ fn Simulation.new(scenario: Scenario) -> Simulation {
     down_until: List.filled(layout.nodes, 0s),
     quiet_at: scenario.faults_end() + scenario.weather.longest_trip(),
     waiting_moves: List.filled(layout.shards, Deque<NodeId>()),
+    unsaved_moves: List.filled(layout.nodes, Deque<(ShardId, NodeId)>()),
     own_notices: List.filled(layout.nodes, Notice {}),
     audit: Audit(layout),
   }
@@ -200,6 +202,10 @@ fn Simulation.carry_out(edit self, id: NodeId, take effects: List<Effect>) {
       @note(event)
     }
 
+    if effect is :save(shard, :release(to)) and @unsaved_moves[Int(id)].first() == (shard, to) {
+      _ = @unsaved_moves[Int(id)].pop_front()
+    }
+
     if take effect is :send(packet) { @send(packet) }
   }
 }
@@ -235,6 +241,7 @@ fn Simulation.start_waiting_moves(edit self, shard: ShardId) {
   while @waiting_moves[Int(shard)].first() is some(to) and @running_owner(shard) is some(owner) {
     if @notice.away == owner or @notice.away == to { return }
     _ = @waiting_moves[Int(shard)].pop_front()
+    if to != owner { @unsaved_moves[Int(owner)].push_back((shard, to)) }
     @order_move(owner, shard, to)
     @quiet_at = max(@quiet_at, @now)
   }
@@ -264,6 +271,11 @@ fn Simulation.crash(edit self, id: NodeId, downtime: Duration) {
   @carry_out(id, kept)
   @note(:crashed(id, lost_saves))
   @counts.crashes += 1
+
+  // The planned moves that were lost wait again, ahead of their shards' later ones.
+  while @unsaved_moves[Int(id)].pop_back() is some((shard, to)) {
+    @waiting_moves[Int(shard)].push_front(to)
+  }
 }
 
 fn Simulation.keep_down(edit self, id: NodeId, downtime: Duration) {

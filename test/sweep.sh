@@ -29,3 +29,8 @@ test "$(cat pinned)" = "30 of 30 runs passed the audit"
 "$PROGRAM" sweep --runs 300 --nodes 3 --shards 5 --accounts 3 --cycles 60 --cycle-length 1s \
   --rate 20 --crash-every 2s --max-downtime 1s --loss 20 --repeat 50 --delay 40 --max-delay 20s \
   --pin 0 0 --pin 1 0 --pin 4 2 $(for node in 0 0 1 0 2 2 1 0; do echo --maintain $node 1s 1s; done)
+
+# Drains of pinned nodes wait for one that's down, and a crash hits a move just before them.
+"$PROGRAM" sweep --runs 30 --pin 1 1 --pin 2 2 --crash 2 5s 1m --maintain 1 10s 5s \
+  --maintain 2 10s 0s --move 0 1 9.99s --crash 0 9.99s 1s > waiting
+test "$(cat waiting)" = "30 of 30 runs passed the audit"
