@@ -83,3 +83,14 @@ test "each limit on a run's size is itself allowed" {
 
   expect options_for(arguments).mistake() is none
 }
+
+test "the limit on invoices counts the cycles that end after the usage" {
+  (arguments, cycles) = each(
+    ("run --scenario calm --maintain 1 30s 24h", 1440),
+    ("run --scenario calm --maintain 1 1m 500m --maintain 2 1m 500m", 1001),
+    ("sweep --crash 1 1m 500m --max-downtime 500m", 1001),
+  )
+
+  mistake = options_for("{arguments} --accounts 10000").mistake()
+  expect mistake is some(line) and "{line}".contains("--accounts times {cycles} cycles")
+}
