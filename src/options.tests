@@ -1,3 +1,5 @@
+import ./simulator
+
 fn options_for(arguments: Str) -> Options {
   cli.parse<Options>("rebalancer", arguments.words().list())
 }
@@ -93,4 +95,68 @@ test "the limit on invoices counts the cycles that end after the usage" {
 
   mistake = options_for("{arguments} --accounts 10000").mistake()
   expect mistake is some(line) and "{line}".contains("--accounts times {cycles} cycles")
+}
+
+type Seconds = Int where 0 <= it <= 60
+
+// All the options that can make a run outlast its usage, which is two cycles of 2s.
+data Timeline {
+  moves: List<Seconds>,
+  crashes: List<(Seconds, Seconds)>,
+  stops: List<(Seconds, Seconds)>,
+  max_downtime: Seconds?,
+  max_delay: Seconds?,
+}
+
+fn Timeline.options(self, accounts: Int) -> Options {
+  var words = "run --scenario calm --rate 1 --cycles 2 --cycle-length 2s --accounts {accounts}"
+  for time in @moves { words.add(" --move 0 1 {time}s") }
+  for (time, downtime) in @crashes { words.add(" --crash 2 {time}s {downtime}s") }
+  for (time, downtime) in @stops { words.add(" --maintain 3 {time}s {downtime}s") }
+  if @max_downtime is some(time) { words.add(" --max-downtime {time}s") }
+  if @max_delay is some(time) { words.add(" --max-delay {time}s --delay 1") }
+  options_for(words)
+}
+
+// Counts the cycles as README.md says to, a second at a time.
+fn Timeline.cycles(self) -> Int {
+  var second = 0, stop_left = 0
+  loop {
+    stop_left += @stops.sum(((time, downtime)) => if time == second { Int(downtime) } else { 0 })
+    is_over = second >= 4
+      and @moves.all(time => time <= second)
+      and @crashes.all(((time, downtime)) => time + downtime <= second)
+      and @stops.all(((time, _)) => time <= second)
+      and stop_left == 0
+    if is_over {
+      return (second + max(@max_downtime else 0, @max_delay else 0)) / 2
+    }
+
+    second += 1
+    stop_left = max(stop_left - 1, 0)
+  }
+}
+
+test "a run is refused just when its cycles give too many invoices" (timeline: Timeline) {
+  cycles = timeline.cycles()
+  most = 10_000_000 / cycles
+  expect timeline.options(accounts: most).mistake() is none
+  expect timeline.options(accounts: most + 1).mistake() is not none
+}
+
+// A drain that waits for a crash isn't counted, so this tries one kind of fault at a time.
+test "a run that would issue well over the limit is refused" (time: Seconds, length: Seconds) {
+  quiet = Timeline { moves: [], crashes: [], stops: [], max_downtime: none, max_delay: none }
+  timeline = each(
+    Timeline { ..quiet, moves: [time] },
+    Timeline { ..quiet, crashes: [(time, length)] },
+    Timeline { ..quiet, stops: [(time, length), (length, time)] },
+    Timeline { ..quiet, max_delay: length },
+  )
+
+  // Three cycles are allowed for catching up.
+  cycles = simulator.run(timeline.options(accounts: 1).to_scenario()).invoices.size - 3
+  if cycles >= 2 {
+    expect timeline.options(10_000_000 / cycles + 1).mistake() is not none
+  }
 }
