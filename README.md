@@ -81,7 +81,16 @@ Every command refuses a run that's over one of these limits:
 | `--shards` and `--senders` | 100,000 each |
 | Any length of time, in any option | 2400h |
 | Records, which is `--rate` times `--cycles` times the cycle's length in seconds | 10,000,000 |
-| Invoices, which is `--accounts` times `--cycles` | 10,000,000 |
+| Invoices, which is `--accounts` times the cycles that are counted below | 10,000,000 |
+
+A run goes on invoicing after its usage ends. So for the limit on invoices, take the latest of these times:
+
+- the end of usage
+- any `--move`'s TIME
+- the end of any `--crash`
+- the end of the last stop, counting only that each begins at its TIME or when the one before ends, whichever is later
+
+Add the longer of `--max-downtime` and `--max-delay`, counting each only if the command line gives it. The cycles that have ended by then are counted, and a refusal says how many that was. Catching up can add a few more cycles. The time that a drain waits for a node that's down isn't counted either, so a long stop after a long crash can add many.
 
 Several large values together can still be slow, or use up the memory. A run is all in memory, and a shard never forgets a record's id. Three million records take about 15 seconds and 1 GB, whether they come in four minutes or in a 30-day cycle. A long outage adds to that, since senders keep retrying every record that's waiting.
 

@@ -65,6 +65,8 @@ const too_large: List<(Text, Text, Text)> = [
   ("--rate 10000000 --cycles 10000000 --cycle-length 2400h --accounts 1", "--rate", "10000000"),
   ("--cycles 10000001", "--rate", "10000000"),
   ("--accounts 2500001 --cycles 4", "--accounts", "10000000"),
+  ("--accounts 10000 --maintain 1 1m 500m --maintain 2 1m 500m", "--accounts", "10000000"),
+  ("--accounts 10000 --crash 1 1m 500m --max-downtime 500m", "--accounts", "10000000"),
   ("--accounts 10000001", "--accounts", "10000000"),
 ]
 

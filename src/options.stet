@@ -94,9 +94,9 @@ pub data Options {
   loss: Percent?,  // percent of messages that are lost, in place of the scenario's
   repeat: Percent?,  // percent that arrive twice, in place of the scenario's
   delay: Percent?,  // percent that are held up, in place of the scenario's
-  max_delay: Time = 5s,  // the longest that a message is held up
+  max_delay: Time?,  // the longest that a message is held up (5s by default)
   crash_every: Interval?,  // the average time between crashes, in place of the scenario's
-  max_downtime: Time = 10s,  // the longest that a crashed node stays down
+  max_downtime: Time?,  // the longest that a crashed node stays down (10s by default)
   moves: List<(Index, Index, Time)>,  // also move a shard to a node at this time
   crashes: List<(Index, Time, Time)>,  // also crash a node at this time, for this long
   maintenance: List<(Index, Time, Time)>,  // drain a node at this time, then stop it for this long
@@ -130,10 +130,10 @@ pub fn Options.to_scenario(self) -> Scenario {
       loss: @loss else @scenario.loss,
       repeat: @repeat else @scenario.repeat,
       delay: @delay else @scenario.delay,
-      max_delay: @max_delay,
+      max_delay: @max_delay else 5s,
     },
     crash_every: @crash_every else @scenario.crash_every,
-    max_downtime: @max_downtime,
+    max_downtime: @max_downtime else 10s,
     straddles: @scenario.straddles,
     has_lying_disks: @lying_disks,
     moves: @moves.map(((shard, to, time)) => PlannedMove {
@@ -162,8 +162,9 @@ pub fn Options.mistake(self) -> LogLine? {
     return "--rate times --cycles times a cycle's seconds must be at most {max_records} records"
   }
 
-  if @accounts * @cycles > max_invoices {
-    return "--accounts times --cycles must be at most {max_invoices} invoices"
+  cycles = @planned_length() / @cycle_length
+  if i128(@accounts) * cycles > max_invoices {
+    return "--accounts times {cycles} cycles in the run must be at most {max_invoices} invoices"
   }
 
   if @command is :invoices(listing) and listing.account is some(account) and account >= @accounts {
@@ -191,6 +192,20 @@ pub fn Options.mistake(self) -> LogLine? {
   }
 
   none
+}
+
+// How long the run may go on before it catches up, going by what the command line gives. Every
+// cycle that ends in that time is invoiced, even after the usage.
+fn Options.planned_length(self) -> Duration {
+  var end = 0s
+  for (_, time, downtime) in @maintenance.sorted_by(((_, time, _)) => time) {
+    end = max(end, time) + downtime
+  }
+
+  end = max(end, @cycle_length * @cycles)
+  for (_, _, time) in @moves { end = max(end, time) }
+  for (_, time, downtime) in @crashes { end = max(end, time + downtime) }
+  end + max(@max_downtime else 0s, @max_delay else 0s)
 }
 
 fn Options.pin_mistake(self) -> LogLine? {

@@ -73,7 +73,7 @@ test "each limit on a run's size is itself allowed" {
     "run --nodes 1000 --shards 100000 --senders 100000",
     "run --cycle-length 2400h --cycles 1 --rate 1",
     "run --max-delay 2400h --crash-every 2400h --max-downtime 2400h",
-    "run --move 0 1 2400h --crash 0 2400h 2400h --maintain 3 2400h 2400h",
+    "run --move 0 1 2400h --crash 0 2400h 2400h --maintain 3 2400h 2400h --accounts 34",
     "run --rate 100000 --cycles 2 --cycle-length 50s",
     "run --rate 4000000 --cycles 1 --cycle-length 2.5s",
     "run --rate 10000000 --cycles 1 --cycle-length 1s",
