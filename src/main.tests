@@ -261,6 +261,16 @@ test "nodes shows the disks and the crashes after all that happened by a time" w
   })
 }
 
+test "nodes shows an event at the time that trace prints for it" with scenarios {
+  options = "--scenario calm --nodes 2 --shards 2 --accounts 1 --cycles 1 "
+    + "--crash 0 5.0009s 1s --crash 1 5.001s 1s"
+  with_tool(() => {
+    expect run_command("trace {options}").stdout.contains("5.000s  node 0 crashes")
+    expect run_command("nodes --at 5s {options}")
+      == CommandResult { stdout: "node 0 crashed 0\nnode 1 serving 1\n" }
+  })
+}
+
 test "nodes shows a drain, a stop and a rolling restart" with scenarios {
   (arguments, stdout) = each(
     (
