@@ -54,6 +54,7 @@
 - While a pinned shard is away, its records count toward the load of the node that has it, and rebalancing and straddles still leave it alone.
 - A `--move` of a pinned shard to its own node is like any other, so it does nothing if the shard is there.
 - `nodes` stars a pinned shard wherever it is, even in the `moving` line.
+- `nodes --at` reflects just the events that `trace` prints with that time or an earlier one. `trace` rounds times down to the millisecond.
 - `nodes` runs and audits the whole run, like the other commands, whatever `--at` is.
 - Every command refuses a run that's over a limit before it simulates anything, with exit 2 and a message that names the option and the limit. Too many records are put down to `--rate`, and too many invoices to `--accounts`. A value too large even to read, such as a number that overflows 64 bits or a time of 2400000000h, is refused with just the option's name. `--help` offers no range that goes past a limit.
 - A sweep that would go past the last seed, 4294967295, is refused.

@@ -38,7 +38,8 @@ fn nodes_at(layout: Layout, history: [Entry], time: Duration) -> List<NodeView> 
   }
 
   for entry in history {
-    if entry.time > time { break }
+    // This goes by the time that the trace prints, which is rounded down.
+    if entry.time.ms() > time.ms() { break }
     match entry.event {
       :released(id, shard, _) => _ = nodes[Int(id)].shards.swap_remove(shard)
       :adopted(id, shard, _) => nodes[Int(id)].shards.add(shard)
