@@ -138,6 +138,25 @@ test "a lone node with no faults is sent each record once, and nothing else" wit
   })
 }
 
+test "a summary of one record has the singular" with scenarios {
+  with_tool(() => {
+    expect run_command("run --scenario calm --nodes 1 --rate 1 --cycles 1 --cycle-length 1s")
+      == CommandResult {
+        stdout: """
+          cycle  invoices  records  late  units  busiest node
+              0        48        1     0     39          100%
+              1        48        0     0      0             -
+
+          usage     1 record, 0 redirects from nodes that weren't the owner
+          messages  2 sent, 0 lost, 0 repeated, 0 delayed
+          cluster   0 moves, 0 crashes, ended at 2.5s
+          audit     passed
+
+          """,
+      }
+  })
+}
+
 // This is the usage of the first summary above, but losses make two of its records late.
 test "invoices lists them as a table, line by line, or as JSON" with scenarios {
   command = "invoices --scenario calm --loss 30 {tiny}"
