@@ -57,5 +57,6 @@
 - `nodes --at` reflects just the events that `trace` prints with that time or an earlier one. `trace` rounds times down to the millisecond.
 - `nodes` runs and audits the whole run, like the other commands, whatever `--at` is.
 - Every command refuses a run that's over a limit before it simulates anything, with exit 2 and a message that names the option and the limit. Too many records are put down to `--rate`, and too many invoices to `--accounts`. A value too large even to read, such as a number that overflows 64 bits or a time of 2400000000h, is refused with just the option's name. `--help` offers no range that goes past a limit.
+- In `run`'s summary, a count of one takes the singular, and no count has a comma.
 - A sweep that would go past the last seed, 4294967295, is refused.
 - A seed gives the same usage whatever the faults.

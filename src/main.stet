@@ -40,7 +40,8 @@ fn sweep(take chosen: Options, runs: Int) -> u8 {
     outcome = simulator.run(chosen.to_scenario())
     if outcome.violations.is_empty() { continue }
     failed += 1
-    print("seed {seed}: {report.verdict(outcome)}, such as: {outcome.violations[0]}\n")
+    count = outcome.violations.size.with_noun("violation", "violations")
+    print("seed {seed}: FAILED with {count}, such as: {outcome.violations[0]}\n")
   }
 
   print("{runs - failed} of {runs.with_noun("run", "runs")} passed the audit\n")

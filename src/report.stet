@@ -16,26 +16,32 @@ pub fn summary(outcome: Outcome) -> Text {
   }
 
   (counts, traffic) = (outcome.counts, outcome.traffic)
+  redirects = counted(counts.redirects, "redirect", "redirects")
   drains = drains_in(outcome.history).map(drain => drain_line(drain)).join("")
   """
     {unicode.format_table(rows, [:right; 6])}
-    usage     {counts.records} records, {counts.redirects} redirects from nodes that weren't the owner
+    usage     {counted(counts.records, "record", "records")}, {redirects} from nodes that weren't the owner
     messages  {traffic.sent} sent, {traffic.lost} lost, {traffic.repeated} repeated, {traffic.delayed} delayed
-    cluster   {counts.moves.with_noun("move", "moves")}, {counts.crashes.with_noun("crash", "crashes")}, ended at {outcome.ended_at}
+    cluster   {counted(counts.moves, "move", "moves")}, {counted(counts.crashes, "crash", "crashes")}, ended at {outcome.ended_at}
     {drains}audit     {verdict(outcome)}
 
     """
 }
 
+// Unlike `with_noun`, this writes no commas.
+fn counted(count: Int, singular: Str, plural: Str) -> Text {
+  "{count} {if count == 1 { singular } else { plural }}"
+}
+
 fn drain_line(drain: DrainSummary) -> Text {
   length = drain.stopped_at.map(time => "took {time - drain.began_at}") else "never ended"
-  shards = drain.shards_released.with_noun("shard", "shards")
+  shards = counted(drain.shards_released, "shard", "shards")
   "drain     node {Int(drain.node)} began at {drain.began_at}, {length}, handed over {shards}\n"
 }
 
-pub fn verdict(outcome: Outcome) -> Text {
+fn verdict(outcome: Outcome) -> Text {
   if outcome.violations.is_empty() { return "passed" }
-  "FAILED with {outcome.violations.size.with_noun("violation", "violations")}"
+  "FAILED with {counted(outcome.violations.size, "violation", "violations")}"
 }
 
 // One line for each broken rule.
