@@ -355,6 +355,17 @@ test "neither uneven load nor a storm moves a pinned shard" with scenarios {
   })
 }
 
+// Node 0 starts with every shard. Shard 0 has half of the accounts, so it's the best one to give.
+test "a busy node whose best shard is pinned gives another away" with scenarios {
+  options = "--scenario calm --nodes 2 --shards 3 --accounts 4 --hot 0 --rate 200 --cycles 1"
+  with_tool(() => {
+    expect run_command("nodes --at 50s {options} --pin 1 0")
+      == CommandResult { stdout: "node 0 serving 1* 2\nnode 1 serving 0\n" }
+    expect run_command("nodes --at 50s {options} --pin 0 0 --pin 1 0")
+      == CommandResult { stdout: "node 0 serving 0* 1*\nnode 1 serving 2\n" }
+  })
+}
+
 test "a pinned shard leaves for its node's maintenance, and then comes back" with scenarios {
   options = "--scenario calm --pin 0 1 --maintain 1 1s 1m {tiny}"
   (arguments, stdout) = each(
