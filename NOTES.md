@@ -1,5 +1,9 @@
 # Notes
 
+## Open questions about the spec
+- Should the limit on invoices count the time that a drain waits for a node that's down? The owner's rule doesn't, so `--accounts 10000 --crash 2 0s 999m --maintain 1 1m 999m` is accepted, and issues about twice the limit.
+- With `--lying-disks`, is a `--move` lost if a crash loses its save after its offer has gone out? It's taken to be, so it starts again like any other that wasn't saved.
+
 ## Rules that must always hold
 1. Usage that was acknowledged is billed: it's on an invoice of its own account, wherever it was first sent.
 2. Nobody is billed twice for one record, or for usage that never happened.

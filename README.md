@@ -48,7 +48,7 @@ node 2 serving 2 5 6 14
 node 3 serving 1 3 7 10 11 13 15
 ```
 
-A node is `serving`, `draining`, `stopped` or `crashed`. A last line, `moving`, lists any shards that have no owner.
+A node is `serving`, `draining`, `stopped` or `crashed`. A last line, `moving`, lists any shards that have no owner. `--at` reflects just the events that `trace` prints with that time or an earlier one.
 
 To keep a big customer on the node that was sized for it, `--pin SHARD NODE` starts a shard there and keeps it there, however uneven the load is and through any crash. It can be repeated, and `nodes` shows a pinned shard with a star:
 
@@ -101,7 +101,7 @@ Several large values together can still be slow, or use up the memory. A run is 
 - **A node saves before it replies** (src/node.stet). A former owner never acknowledges a record. It tells the sender where the shard went, and the sender retries until an owner does (src/sender.stet).
 - **A sender can find the owner by itself** (src/sender.stet). Once a record has waited 5s, the sender asks every node who owns the shards that it has records for, and asks again every 5s. Only an owner answers, so a former owner that's down holds nothing up.
 - **Nodes compare loads every 5s** (src/balancer.stet, src/planner.stet). A busy one gives an idle one the unpinned shard that best evens them out.
-- **A draining node collects promises** (src/drain.stet). It tells every other node that it's leaving. Each saves that, starts no more moves to it, and replies, saying whether one is still on its way. The leaver deals its shards out to the nodes that have replied, and stops when all have nothing on the way and its own offers are confirmed. So it waits for any node that's down. The others learn that it's back from its next load, or from an order to move a shard to it.
+- **A draining node collects promises** (src/drain.stet). It tells every other node that it's leaving. Each saves that, starts no more moves to it, and replies, saying whether one is still on its way. The leaver deals its shards out to the nodes that have replied, but keeps those that are pinned to it until all have. It stops when all have nothing on the way and its own offers are confirmed. So it waits for any node that's down. The others learn that it's back from its next load, or from an order to move a shard to it.
 - **A node reclaims its pinned shards** (src/node.stet). Once it's back in service, it asks every other node for them on each tick, until it has them all. It can tell from its disk which are missing, so a crash at either end only delays their return.
 
 src/simulator.stet drives those rules, and src/audit.stet judges the result.
@@ -150,11 +150,12 @@ The proof is in layers. src/conduct.stet says what a node may save and send, and
 - That the cluster catches up once failures clear: every record is acknowledged, every move finishes and every cycle is closed.
 - That a shard's owner, once it has run for 15s with no message lost or held up, has every record that was made before then, whichever other nodes are down. The steps of a search are proved, but not how long they take together, or how many messages they add.
 - That a drain ends, within 5s if nothing goes wrong, spreads its shards evenly and gives none to a node that was already down. Also the order and length of the stops, and that moves and straddles keep away from a node in maintenance.
+- That a draining node keeps its own pinned shards until every other node has answered it.
 - That a node learns that its maintenance is over and gets its pinned shards back, and that only a drain moves them anywhere else meanwhile.
 - That senders start with a pinned shard's route, that its records count toward the load, that a busy node gives the best of its other shards instead, that straddles pick other shards, and which pins are refused.
 - When senders retry and which route a retry follows, and when and between which nodes shards are rebalanced.
-- That the simulator makes the faults that each scenario and option promises, that straddles land inside a move, and that planned moves keep their order.
-- That a run's time grows in step with its length.
+- That the simulator makes the faults that each scenario and option promises, that straddles land inside a move, and that each `--move` gets its shard to its node, once and in order, whichever nodes crash.
+- That a run's time grows in step with its length, with 1 to 100,000 senders.
 - That a seed repeats its run. The compiler does check that a run reads no clock, file or real randomness.
 - The audit itself, the limits on a run's size, `sweep`, `nodes` and the printed output.
 
