@@ -97,8 +97,6 @@ fn Volume.join_pages(edit self) {
   claim every id: RecordId { @has(id) == (old self).has(id) }
 
   while should_join(@pages.map(page => page.value.size)) {
-    invariant every id: RecordId { @has(id) == (old self).has(id) }
-
     last = @pages.remove(@pages.size - 1)
     @pages[@pages.size - 1].edit_value(page => page.add_all(last.value))
   }
