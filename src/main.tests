@@ -45,6 +45,33 @@ test "every command refuses a pin that can't be kept" with scenarios {
   })
 }
 
+// Each has the arguments and a part of their message.
+const mistakes_in_order: List<(Text, Text)> = [
+  ("--rate 10000000", "--rate times"),
+  ("--accounts 10000000", "--accounts times"),
+  ("--shard 16", "--shard must"),
+  ("--pin 16 0", "--pin: SHARD"),
+  ("--pin 3 0 --move 3 2 1s", "--pin keeps it"),
+  ("--move 16 0 1s", "--move: SHARD"),
+  ("--move 0 4 1s", "--move: NODE"),
+  ("--crash 4 1s 1s", "--crash: NODE"),
+  ("--maintain 4 1s 1s", "--maintain: NODE"),
+  ("--nodes 1 --maintain 0 1s 1s", "--maintain needs"),
+]
+
+test "of two mistakes, the same one is reported whichever comes first" with scenarios {
+  with_tool(() => {
+    for at, (first, reason) in mistakes_in_order {
+      for (second, _) in mistakes_in_order[at + 1..] {
+        expect is_refused("trace {first} {second}", reason)
+        expect is_refused("trace {second} {first}", reason)
+      }
+    }
+
+    expect is_refused("run --move 16 0 1s --pin 0 4", "--pin: NODE")
+  })
+}
+
 // Each has the arguments, and the option and the limit that the message must name.
 const too_large: List<(Text, Text, Text)> = [
   ("--nodes 1001", "--nodes", "1000"),
@@ -79,6 +106,13 @@ test "every command refuses a run that's too large, and names the option and the
       expect result.exit_code == 2 and result.stdout == ""
       expect result.stderr.contains(option) and result.stderr.contains(" {limit}")
     }
+  })
+}
+
+test "a run whose longest delay takes it just to the limit on invoices is allowed" with scenarios {
+  options = "--scenario calm --nodes 1 --shards 1 --accounts 10000 --max-delay 996m"
+  with_tool(() => {
+    expect run_command("nodes --at 0s {options}") == CommandResult { stdout: "node 0 serving 0\n" }
   })
 }
 
@@ -242,6 +276,16 @@ test "the summary counts a storm's faults, and its trace has the same ones" with
   })
 }
 
+test "trace shows two crashes that overlap as one" with scenarios {
+  options = "--scenario calm --nodes 2 --shards 2 --accounts 1 --cycles 1 "
+    + "--crash 1 5s 20s --crash 1 10s 1s"
+  with_tool(() => {
+    expect run_command("trace --shard 1 {options}") == CommandResult {
+      stdout: " 5.000s  node 1 crashes\n25.000s  node 1 restarts\n61.000s  no more faults begin\n",
+    }
+  })
+}
+
 test "trace follows a shard through a move and two crashes at the close" with scenarios {
   faults = "--move 0 1 1.96s --crash 0 2s 2s --crash 1 2s 1s"
   with_tool(() => {
@@ -399,6 +443,30 @@ test "a draining node keeps its pinned shard while it waits for a node that's do
   })
 }
 
+// Node 0 lends a shard to each of the others, and crashes before it can ask for them back.
+test "a draining node that waits for an answer hands on a pinned shard that it only borrowed"
+    with scenarios {
+  options = "--scenario calm --nodes 3 --shards 2 --pin 0 0 --pin 1 0 --maintain 0 10s 5.2s "
+    + "--crash 0 16.3s 10m --maintain 1 20s 5s"
+  with_tool(() => {
+    expect run_command("nodes --at 20s {options}")
+      == CommandResult { stdout: "node 0 crashed\nnode 1 draining 1*\nnode 2 serving 0*\n" }
+    expect run_command("nodes --at 1m {options}")
+      == CommandResult { stdout: "node 0 crashed\nnode 1 draining\nnode 2 serving 0* 1*\n" }
+  })
+}
+
+test "a lent shard comes back only once its borrower has restarted" with scenarios {
+  options = "--scenario calm --nodes 2 --shards 2 --accounts 1 --pin 0 1 --maintain 1 1s 1m "
+    + "--crash 0 30s 10m"
+  with_tool(() => {
+    expect run_command("nodes --at 2m {options}")
+      == CommandResult { stdout: "node 0 crashed 0* 1\nnode 1 serving\n" }
+    expect run_command("nodes --at 1h {options}")
+      == CommandResult { stdout: "node 0 serving 1\nnode 1 serving 0*\n" }
+  })
+}
+
 test "senders know where a pinned shard starts, and that isn't a move" with scenarios {
   options = "--scenario calm --pin 0 1 --pin 1 0 {tiny}"
   with_tool(() => {
@@ -475,6 +543,14 @@ test "a node that crashes while draining carries on, and a crash can lengthen it
   })
 }
 
+test "a stopped node that a crash keeps down is still shown as stopped" with scenarios {
+  options = "--scenario calm --nodes 2 --shards 1 --maintain 1 10s 5s --crash 1 13s 1m"
+  with_tool(() => {
+    expect run_command("nodes --at 50s {options}")
+      == CommandResult { stdout: "node 0 serving 0\nnode 1 stopped\n" }
+  })
+}
+
 // Each of these cycles would only be invoiced to bill records that had waited for a former owner.
 test "records don't wait for a former owner that's down" with scenarios {
   arguments = each(
@@ -518,6 +594,7 @@ test "sweep lists just the seeds that fail when they're run alone" with scenario
 
 test "sweep refuses to go past the last seed that can be run alone" with scenarios {
   with_tool(() => {
+    expect is_refused("sweep --seed 4294967295 --runs 2", "--runs")
     expect is_refused("sweep --seed 4294967295 --runs 2 {tiny}", "--runs")
     expect run_command("sweep --seed 4294967294 --runs 2 {tiny}").exit_code == 0
   })
