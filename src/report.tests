@@ -2,7 +2,7 @@ import ./audit { Violation }
 import ./custody { NodeId }
 import ./history { Entry }
 import ./network { Traffic }
-import ./simulator { Counts }
+import ./observer { Counts }
 
 test "each count in the summary has no comma, and takes the singular just if it's one" {
   (n, s, es) = each((1, "", ""), (2, "s", "es"), (1001, "s", "es"))

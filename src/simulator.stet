@@ -1,16 +1,17 @@
 // Runs a scenario in simulated time. Usage and faults go on for the scenario's cycles. Then the
 // faults clear, and the run continues until the cluster has nothing left to do.
 import ./agenda { Agenda }
-import ./audit { Audit, Violation }
+import ./audit { Violation }
 import ./custody { Custody, NodeId }
 import ./dice { Dice }
-import ./history { Entry, Event, event_for }
+import ./history { Entry, Event }
 import ./layout { ShardId }
 import ./machine { Input, Issued, Machine }
 import ./messages { Packet, ToNode }
 import ./network { Network, Traffic }
 import ./node { Effect }
 import ./notice { Notice }
+import ./observer { Counts, Observer }
 import ./scenario { PlannedMaintenance, Scenario }
 import ./sender { Sender }
 import ./usage { Cycle, SenderId }
@@ -20,21 +21,6 @@ const tick_interval = 500ms
 
 // About how long a move takes when nothing goes wrong: three saves and two messages.
 const move_time = 80ms
-
-pub data Counts {
-  records: Int = 0,
-  redirects: Int = 0,
-  moves: Int = 0,
-  crashes: Int = 0,
-  // how many records each node took during each cycle
-  accepted: Map<Cycle, Map<NodeId, Int>> = Map(),
-}
-
-// Returns the percentage of the records accepted during a cycle that the busiest node took.
-pub fn Counts.busiest_share(self, cycle: Cycle) -> Int? {
-  loads = (try @accepted.get(cycle)).values()
-  (try loads.max()) * 100 / loads.sum()
-}
 
 pub data Outcome {
   ended_at: Duration,
@@ -78,9 +64,7 @@ type Simulation {
   notice: Notice = Notice {},  // the latest, which says who's in maintenance
   own_notices: List<Notice>,  // by node, the latest that was about it
   stopped: NodeId? = none,
-  audit: Audit,
-  history: List<Entry> = [],
-  counts: Counts = Counts {},
+  observer: Observer,
 }
 
 // It can read no clock, file or real randomness, so the scenario alone decides the run.
@@ -113,7 +97,7 @@ fn Simulation.new(scenario: Scenario) -> Simulation {
     waiting_moves: List.filled(layout.shards, Deque<NodeId>()),
     unsaved_moves: List.filled(layout.nodes, Deque<(ShardId, NodeId)>()),
     own_notices: List.filled(layout.nodes, Notice {}),
-    audit: Audit(layout),
+    observer: Observer(layout),
   }
 
   simulation.agenda.add(0s, :tick)
@@ -175,8 +159,7 @@ fn Simulation.schedule_usage(edit self) {
 fn Simulation.submit(edit self, usage: Usage) {
   (record, packet) = @senders[usage.sender].submit(usage.account, usage.units, @now)
   @busy_senders.add(usage.sender)
-  @audit.note_usage(record)
-  @counts.records += 1
+  @observer.note_usage(record)
   @send(packet)
   @schedule_usage()
 }
@@ -196,12 +179,7 @@ fn Simulation.on_node(edit self, id: NodeId, take input: Input) {
 // Takes the effects that a machine has completed out into the world.
 fn Simulation.carry_out(edit self, id: NodeId, take effects: List<Effect>) {
   for effect in take effects {
-    @audit.note_effect(id, effect, @now)
-    @count(id, effect)
-    if effect is :save(shard, change) and event_for(id, shard, change) is some(event) {
-      @note(event)
-    }
-
+    @observer.note_effect(id, effect, @now)
     if effect is :save(shard, :release(to)) and @unsaved_moves[Int(id)].first() == (shard, to) {
       _ = @unsaved_moves[Int(id)].pop_front()
     }
@@ -210,17 +188,7 @@ fn Simulation.carry_out(edit self, id: NodeId, take effects: List<Effect>) {
   }
 }
 
-fn Simulation.note(edit self, event: Event) { @history.push(Entry { time: @now, event }) }
-
-fn Simulation.count(edit self, id: NodeId, effect: Effect) {
-  match effect {
-    :save(_, :accept(_)) =>
-      @counts.accepted.get_or_insert(@scenario.layout.cycle_at(@now), Map()).increment(id)
-    :save(_, :adopt(_)) => @counts.moves += 1
-    :send(:to_sender(_, :redirect(_, _))) => @counts.redirects += 1
-    else => {}
-  }
-}
+fn Simulation.note(edit self, event: Event) { @observer.note_event(event, @now) }
 
 fn Simulation.send(edit self, packet: Packet) {
   for trip in @network.send() { @agenda.add(@now + trip, :arrival(packet)) }
@@ -270,7 +238,6 @@ fn Simulation.crash(edit self, id: NodeId, downtime: Duration) {
   (kept, lost_saves) = @machines[Int(id)].crash(@now, edit @disk_dice)
   @carry_out(id, kept)
   @note(:crashed(id, lost_saves))
-  @counts.crashes += 1
 
   // The planned moves that were lost wait again, ahead of their shards' later ones.
   while @unsaved_moves[Int(id)].pop_back() is some((shard, to)) {
@@ -325,13 +292,11 @@ fn Simulation.stop_if_drained(edit self) {
   @machines[Int(id)].stop()
   @stopped = id
   @keep_down(id, planned.downtime)
-  @audit.note_stop(id)
   @note(:stopped(id))
 }
 
 fn Simulation.return_to_service(edit self, id: NodeId) {
   @stopped = none
-  @audit.note_return(id)
   @note(:back_in_service(id))
   @give_notice(id, away: none)
   @start_all_waiting_moves()
@@ -425,12 +390,12 @@ fn Simulation.unfinished_work(self) -> List<Violation> {
 fn Simulation.finish(self, troubles: [Violation]) -> Outcome {
   var invoices = @machines.flat_map(machine => machine.invoices)
   invoices.sort_by(issued => (issued.invoice.account, issued.invoice.cycle))
-  violations = @audit.verdict(@scenario.layout.cycle_at(@now)) + troubles
+  violations = @observer.audit.verdict(@scenario.layout.cycle_at(@now)) + troubles
   Outcome {
     ended_at: @now,
     invoices,
-    history: @history,
-    counts: @counts,
+    history: @observer.history,
+    counts: @observer.counts,
     traffic: @network.traffic,
     violations,
   }
