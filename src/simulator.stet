@@ -1,18 +1,20 @@
 // Runs a scenario in simulated time. Usage and faults go on for the scenario's cycles. Then the
 // faults clear, and the run continues until the cluster has nothing left to do.
+part simulator/moves
+
 import ./agenda { Agenda }
 import ./audit { Violation }
 import ./custody { Custody, NodeId }
 import ./dice { Dice }
 import ./history { Entry, Event }
-import ./layout { ShardId }
+import ./layout { Layout, ShardId }
 import ./machine { Input, Issued, Machine }
 import ./messages { Packet, ToNode }
 import ./network { Network, Traffic }
 import ./node { Effect }
 import ./notice { Notice }
 import ./observer { Counts, Observer }
-import ./scenario { PlannedMaintenance, Scenario }
+import ./scenario { PlannedMaintenance, PlannedMove, Scenario }
 import ./sender { Sender }
 import ./usage { Cycle, SenderId }
 import ./workload { Usage, Workload }
@@ -36,7 +38,7 @@ type Happening =
   | usage(Usage)
   | arrival(Packet)
   | effects_ready(NodeId)
-  | move(ShardId, to: NodeId)
+  | move_due(PlannedMove)
   | planned_crash(NodeId, downtime: Duration)
   | maintenance_due(PlannedMaintenance)
   | restart(NodeId)
@@ -58,8 +60,7 @@ type Simulation {
   crash_dice: Dice,
   down_until: List<Duration>,  // by node
   quiet_at: Duration,  // when the last crash, stop, delay and wait of a move or drain are over
-  waiting_moves: List<Deque<NodeId>>,  // by shard, the planned moves that are due, in order
-  unsaved_moves: List<Deque<(ShardId, NodeId)>>,  // by giver, those that a crash could still lose
+  moves: Moves,
   due_maintenance: Deque<PlannedMaintenance> = Deque(),  // in order, until its node stops
   notice: Notice = Notice {},  // the latest, which says who's in maintenance
   own_notices: List<Notice>,  // by node, the latest that was about it
@@ -94,8 +95,7 @@ fn Simulation.new(scenario: Scenario) -> Simulation {
     crash_dice: Dice(seed, :crashes),
     down_until: List.filled(layout.nodes, 0s),
     quiet_at: scenario.faults_end() + scenario.weather.longest_trip(),
-    waiting_moves: List.filled(layout.shards, Deque<NodeId>()),
-    unsaved_moves: List.filled(layout.nodes, Deque<(ShardId, NodeId)>()),
+    moves: Moves(layout),
     own_notices: List.filled(layout.nodes, Notice {}),
     observer: Observer(layout),
   }
@@ -108,7 +108,7 @@ fn Simulation.new(scenario: Scenario) -> Simulation {
     simulation.agenda.add(planned.time, :maintenance_due(planned))
   }
 
-  for move in scenario.moves { simulation.agenda.add(move.time, :move(move.shard, move.to)) }
+  for move in scenario.moves { simulation.agenda.add(move.time, :move_due(move)) }
   for crash in scenario.crashes {
     simulation.agenda.add(crash.time, :planned_crash(crash.node, crash.downtime))
   }
@@ -125,7 +125,7 @@ fn Simulation.perform(edit self, take happening: Happening) {
     :arrival(:to_node(id, message)) => @deliver(id, message)
     :arrival(:to_sender(id, message)) => @send_all(@senders[id].receive(message, now))
     :effects_ready(id) => @carry_out(id, @machines[Int(id)].complete(now))
-    :move(shard, to) => @move(shard, to)
+    :move_due(move) => @queue_move(move)
     :planned_crash(id, downtime) => @crash(id, downtime)
     :maintenance_due(planned) => {
       @due_maintenance.push_back(planned)
@@ -180,10 +180,7 @@ fn Simulation.on_node(edit self, id: NodeId, take input: Input) {
 fn Simulation.carry_out(edit self, id: NodeId, take effects: List<Effect>) {
   for effect in take effects {
     @observer.note_effect(id, effect, @now)
-    if effect is :save(shard, :release(to)) and @unsaved_moves[Int(id)].first() == (shard, to) {
-      _ = @unsaved_moves[Int(id)].pop_front()
-    }
-
+    @moves.note_effect(id, effect)
     if take effect is :send(packet) { @send(packet) }
   }
 }
@@ -196,33 +193,6 @@ fn Simulation.send(edit self, packet: Packet) {
 
 fn Simulation.send_all(edit self, packets: [Packet]) {
   for packet in packets { @send(packet) }
-}
-
-fn Simulation.move(edit self, shard: ShardId, to: NodeId) {
-  @waiting_moves[Int(shard)].push_back(to)
-  @start_waiting_moves(shard)
-}
-
-// Planned moves wait until a running node owns their shard and neither end is in maintenance, which
-// takes an offer or a restart. A draining node chooses its own receivers.
-fn Simulation.start_waiting_moves(edit self, shard: ShardId) {
-  while @waiting_moves[Int(shard)].first() is some(to) and @running_owner(shard) is some(owner) {
-    if @notice.away == owner or @notice.away == to { return }
-    _ = @waiting_moves[Int(shard)].pop_front()
-    if to != owner { @unsaved_moves[Int(owner)].push_back((shard, to)) }
-    @order_move(owner, shard, to)
-    @quiet_at = max(@quiet_at, @now)
-  }
-}
-
-// The owner may not have heard yet that the receiver is back in service, so the order says so.
-fn Simulation.order_move(edit self, owner: NodeId, shard: ShardId, to: NodeId) {
-  @on_node(owner, :message(:notice(@own_notices[Int(to)])))
-  @on_node(owner, :move(shard, to))
-}
-
-fn Simulation.start_all_waiting_moves(edit self) {
-  for at in 0..@waiting_moves.size { @start_waiting_moves(ShardId(at)) }
 }
 
 fn Simulation.running_owner(self, shard: ShardId) -> NodeId? {
@@ -238,11 +208,7 @@ fn Simulation.crash(edit self, id: NodeId, downtime: Duration) {
   (kept, lost_saves) = @machines[Int(id)].crash(@now, edit @disk_dice)
   @carry_out(id, kept)
   @note(:crashed(id, lost_saves))
-
-  // The planned moves that were lost wait again, ahead of their shards' later ones.
-  while @unsaved_moves[Int(id)].pop_back() is some((shard, to)) {
-    @waiting_moves[Int(shard)].push_front(to)
-  }
+  @moves.note_crash(id)
 }
 
 fn Simulation.keep_down(edit self, id: NodeId, downtime: Duration) {
@@ -362,7 +328,7 @@ fn Simulation.straddle_receivers(self, giver: NodeId) -> List<NodeId> {
 
 fn Simulation.is_settled(self) -> Bool {
   cycle = @scenario.layout.cycle_at(@now)
-  @waiting_moves.all(moves => moves.is_empty())
+  @moves.have_all_started()
     and @due_maintenance.is_empty()
     and @scenario.layout.pins.all((shard, home) => @machines[Int(home)].is_serving(shard))
     and @senders.all(sender => sender.is_idle())

@@ -1,7 +1,6 @@
 import ./dice { Percent }
-import ./layout { Layout }
 import ./network { Weather }
-import ./scenario { PlannedCrash, PlannedMove }
+import ./scenario { PlannedCrash }
 import ./workload { Demand }
 
 // Shard 0 has accounts 0 and 1, and starts on node 0.
