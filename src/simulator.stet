@@ -1,6 +1,6 @@
 // Runs a scenario in simulated time. Usage and faults go on for the scenario's cycles. Then the
 // faults clear, and the run continues until the cluster has nothing left to do.
-part simulator/moves
+part simulator/maintenance, simulator/moves
 
 import ./agenda { Agenda }
 import ./audit { Violation }
@@ -61,10 +61,7 @@ type Simulation {
   down_until: List<Duration>,  // by node
   quiet_at: Duration,  // when the last crash, stop, delay and wait of a move or drain are over
   moves: Moves,
-  due_maintenance: Deque<PlannedMaintenance> = Deque(),  // in order, until its node stops
-  notice: Notice = Notice {},  // the latest, which says who's in maintenance
-  own_notices: List<Notice>,  // by node, the latest that was about it
-  stopped: NodeId? = none,
+  maintenance: Maintenance,
   observer: Observer,
 }
 
@@ -96,7 +93,7 @@ fn Simulation.new(scenario: Scenario) -> Simulation {
     down_until: List.filled(layout.nodes, 0s),
     quiet_at: scenario.faults_end() + scenario.weather.longest_trip(),
     moves: Moves(layout),
-    own_notices: List.filled(layout.nodes, Notice {}),
+    maintenance: Maintenance(layout),
     observer: Observer(layout),
   }
 
@@ -127,10 +124,7 @@ fn Simulation.perform(edit self, take happening: Happening) {
     :effects_ready(id) => @carry_out(id, @machines[Int(id)].complete(now))
     :move_due(move) => @queue_move(move)
     :planned_crash(id, downtime) => @crash(id, downtime)
-    :maintenance_due(planned) => {
-      @due_maintenance.push_back(planned)
-      @begin_next_drain()
-    }
+    :maintenance_due(planned) => @queue_maintenance(planned)
     :restart(id) => @restart(id)
     :random_crash => @random_crash()
     :straddle(cycle) => @straddle(cycle)
@@ -221,52 +215,13 @@ fn Simulation.keep_down(edit self, id: NodeId, downtime: Duration) {
 fn Simulation.restart(edit self, id: NodeId) {
   if @machines[Int(id)].is_up() or @now < @down_until[Int(id)] { return }
   @machines[Int(id)].restart()
-  if @stopped == id {
+  if @maintenance.has_stopped(id) {
     @return_to_service(id)
-    return
+  } else {
+    @note(:restarted(id))
+    @resume_maintenance(id)
+    @start_all_waiting_moves()
   }
-
-  // The crash may have lost the node's notice before it was saved.
-  @note(:restarted(id))
-  @on_node(id, :message(:notice(@own_notices[Int(id)])))
-  @begin_next_drain()
-  @start_all_waiting_moves()
-}
-
-fn Simulation.begin_next_drain(edit self) {
-  next = @due_maintenance.first() else return
-  id = next.node
-  if @notice.away is not none or not @machines[Int(id)].is_up() { return }
-
-  @note(:began_drain(id))
-  @give_notice(id, away: id)
-  @quiet_at = max(@quiet_at, @now)
-}
-
-// Only the node that a notice is about is told. The others have to hear of it over the network.
-fn Simulation.give_notice(edit self, id: NodeId, away: NodeId?) {
-  @notice = Notice { number: @notice.number + 1, away }
-  @own_notices[Int(id)] = @notice
-  @on_node(id, :message(:notice(@notice)))
-}
-
-fn Simulation.stop_if_drained(edit self) {
-  id = @notice.away else return
-  if not @machines[Int(id)].is_drained() { return }
-
-  planned = @due_maintenance.pop_front() else panic("a node drained without a plan")
-  @machines[Int(id)].stop()
-  @stopped = id
-  @keep_down(id, planned.downtime)
-  @note(:stopped(id))
-}
-
-fn Simulation.return_to_service(edit self, id: NodeId) {
-  @stopped = none
-  @note(:back_in_service(id))
-  @give_notice(id, away: none)
-  @start_all_waiting_moves()
-  @begin_next_drain()
 }
 
 fn Simulation.schedule_random_crash(edit self) {
@@ -323,13 +278,14 @@ fn Simulation.straddle(edit self, cycle: Cycle) {
 // A node in maintenance isn't given a shard, and doesn't give one to a node that's down.
 fn Simulation.straddle_receivers(self, giver: NodeId) -> List<NodeId> {
   others = List.filled_by(@machines.size - 1, at => NodeId((Int(giver) + 1 + at) % @machines.size))
-  others.filter(id => @notice.away != id and (@notice.away != giver or @machines[Int(id)].is_up()))
+  away = @maintenance.away()
+  others.filter(id => away != id and (away != giver or @machines[Int(id)].is_up()))
 }
 
 fn Simulation.is_settled(self) -> Bool {
   cycle = @scenario.layout.cycle_at(@now)
   @moves.have_all_started()
-    and @due_maintenance.is_empty()
+    and @maintenance.is_over()
     and @scenario.layout.pins.all((shard, home) => @machines[Int(home)].is_serving(shard))
     and @senders.all(sender => sender.is_idle())
     and @machines.all(machine => {
@@ -350,7 +306,11 @@ fn Simulation.deadline(self) -> Duration {
 }
 
 fn Simulation.unfinished_work(self) -> List<Violation> {
-  if @notice.away is some(id) { [:never_drained(id), :never_settled] } else { [:never_settled] }
+  if @maintenance.away() is some(id) {
+    [:never_drained(id), :never_settled]
+  } else {
+    [:never_settled]
+  }
 }
 
 fn Simulation.finish(self, troubles: [Violation]) -> Outcome {

@@ -26,7 +26,7 @@ fn Simulation.queue_move(edit self, move: PlannedMove) {
 // A draining owner isn't given orders, since it chooses its own receivers.
 fn Simulation.start_waiting_moves(edit self, shard: ShardId) {
   while @moves.waiting[Int(shard)].first() is some(to) and @running_owner(shard) is some(owner) {
-    if @notice.away == owner or @notice.away == to { return }
+    if @maintenance.away() == owner or @maintenance.away() == to { return }
     _ = @moves.waiting[Int(shard)].pop_front()
     if to != owner { @moves.unsaved[Int(owner)].push_back((shard, to)) }
     @order_move(owner, shard, to)
@@ -40,7 +40,7 @@ fn Simulation.start_all_waiting_moves(edit self) {
 
 // The owner may not have heard yet that the receiver is back in service, so the order says so.
 fn Simulation.order_move(edit self, owner: NodeId, shard: ShardId, to: NodeId) {
-  @on_node(owner, :message(:notice(@own_notices[Int(to)])))
+  @on_node(owner, :message(:notice(@maintenance.notice_about(to))))
   @on_node(owner, :move(shard, to))
 }
 
