@@ -1,6 +1,9 @@
 // Runs a scenario in simulated time. Usage and faults go on for the scenario's cycles. Then the
 // faults clear, and the run continues until the cluster has nothing left to do.
-part simulator/maintenance, simulator/moves
+//
+// This file has the loop, which carries usage, packets and effects between the senders and the
+// machines. Each of its parts makes one kind of trouble for them, and keeps the state for that.
+part simulator/crashes, simulator/maintenance, simulator/moves
 
 import ./agenda { Agenda }
 import ./audit { Violation }
@@ -20,9 +23,6 @@ import ./usage { Cycle, SenderId }
 import ./workload { Usage, Workload }
 
 const tick_interval = 500ms
-
-// About how long a move takes when nothing goes wrong: three saves and two messages.
-const move_time = 80ms
 
 pub data Outcome {
   ended_at: Duration,
@@ -57,9 +57,8 @@ type Simulation {
   network: Network,
   machines: List<Machine>,
   disk_dice: Dice,
-  crash_dice: Dice,
-  down_until: List<Duration>,  // by node
   quiet_at: Duration,  // when the last crash, stop, delay and wait of a move or drain are over
+  crashes: Crashes,
   moves: Moves,
   maintenance: Maintenance,
   observer: Observer,
@@ -89,9 +88,8 @@ fn Simulation.new(scenario: Scenario) -> Simulation {
     network: Network(Dice(seed, :network), scenario.weather),
     machines: List.filled_by(layout.nodes, id => Machine(NodeId(id), layout)),
     disk_dice: Dice(seed, :disks),
-    crash_dice: Dice(seed, :crashes),
-    down_until: List.filled(layout.nodes, 0s),
     quiet_at: scenario.faults_end() + scenario.weather.longest_trip(),
+    crashes: Crashes(seed, layout),
     moves: Moves(layout),
     maintenance: Maintenance(layout),
     observer: Observer(layout),
@@ -191,95 +189,6 @@ fn Simulation.send_all(edit self, packets: [Packet]) {
 
 fn Simulation.running_owner(self, shard: ShardId) -> NodeId? {
   NodeId(try @machines.find_where(machine => machine.is_serving(shard)))
-}
-
-// A node that's already down stays so until both crashes are over. Only a planned crash may do that
-// to it, since any other would keep it down for more than the longest downtime.
-fn Simulation.crash(edit self, id: NodeId, downtime: Duration) {
-  @keep_down(id, downtime)
-  if not @machines[Int(id)].is_up() { return }
-
-  (kept, lost_saves) = @machines[Int(id)].crash(@now, edit @disk_dice)
-  @carry_out(id, kept)
-  @note(:crashed(id, lost_saves))
-  @moves.note_crash(id)
-}
-
-fn Simulation.keep_down(edit self, id: NodeId, downtime: Duration) {
-  back_at = @now + downtime
-  @down_until[Int(id)] = max(@down_until[Int(id)], back_at)
-  @quiet_at = max(@quiet_at, back_at)
-  @agenda.add(back_at, :restart(id))
-}
-
-fn Simulation.restart(edit self, id: NodeId) {
-  if @machines[Int(id)].is_up() or @now < @down_until[Int(id)] { return }
-  @machines[Int(id)].restart()
-  if @maintenance.has_stopped(id) {
-    @return_to_service(id)
-  } else {
-    @note(:restarted(id))
-    @resume_maintenance(id)
-    @start_all_waiting_moves()
-  }
-}
-
-fn Simulation.schedule_random_crash(edit self) {
-  average = @scenario.crash_every else return
-  time = @now + @crash_dice.time_between(1ms, average * 2)
-  if time < @scenario.faults_end() { @agenda.add(time, :random_crash) }
-}
-
-fn Simulation.random_crash(edit self) {
-  running = @machines.filter_map(machine => if machine.is_up() { machine.id } else { none })
-  if not running.is_empty() {
-    victim = running[@crash_dice.below(running.size)]
-    @crash(victim, @random_downtime())
-  }
-
-  @schedule_random_crash()
-}
-
-fn Simulation.random_downtime(edit self) -> Duration {
-  @crash_dice.time_between(0s, @scenario.max_downtime)
-}
-
-// Nodes close a cycle on the first tick after its end.
-fn Simulation.schedule_straddle(edit self, cycle: Cycle) {
-  if not @scenario.straddles or cycle >= @scenario.cycles { return }
-  close = (@scenario.layout.cycle_length * (cycle + 1)).round_up(tick_interval)
-  @agenda.add(close + @crash_dice.time_between(-move_time, move_time / 4), :straddle(cycle))
-}
-
-// Starts a move as a cycle closes, and crashes its giver, its receiver or both partway through.
-fn Simulation.straddle(edit self, cycle: Cycle) {
-  @schedule_straddle(cycle + 1)
-  shards = List.filled_by(@scenario.layout.shards, at => ShardId(at))
-
-  // Moving a shard that has no accounts would test no billing.
-  occupied = shards.filter(shard => not @scenario.layout.accounts_of(shard).is_empty())
-  unpinned = occupied.filter(shard => not @scenario.layout.is_pinned(shard))
-  movable = unpinned.filter_map(shard => (shard, try @running_owner(shard)))
-  if movable.is_empty() { return }
-
-  // A node that has nowhere to move a shard only crashes.
-  (shard, giver) = movable[@crash_dice.below(movable.size)]
-  receivers = @straddle_receivers(giver)
-  receiver = if receivers.is_empty() { giver } else { receivers[@crash_dice.below(receivers.size)] }
-  @order_move(giver, shard, receiver)
-
-  choices: List<List<NodeId>> = [[giver], [receiver], [giver, receiver]]
-  for victim in choices[@crash_dice.below(choices.size)] {
-    time = @now + @crash_dice.time_between(0s, move_time)
-    @agenda.add(time, :straddle_crash(victim, @random_downtime()))
-  }
-}
-
-// A node in maintenance isn't given a shard, and doesn't give one to a node that's down.
-fn Simulation.straddle_receivers(self, giver: NodeId) -> List<NodeId> {
-  others = List.filled_by(@machines.size - 1, at => NodeId((Int(giver) + 1 + at) % @machines.size))
-  away = @maintenance.away()
-  others.filter(id => away != id and (away != giver or @machines[Int(id)].is_up()))
 }
 
 fn Simulation.is_settled(self) -> Bool {
