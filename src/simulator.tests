@@ -1,19 +1,11 @@
 import ./dice { Percent }
 import ./network { Weather }
-import ./scenario { PlannedCrash }
-import ./workload { Demand }
-
-// Shard 0 has accounts 0 and 1, and starts on node 0.
-fn small(seed: Int) -> Scenario {
-  Scenario {
-    seed,
-    layout: Layout { nodes: 3, shards: 3, accounts: 6, cycle_length: 3s },
-    cycles: 2,
-    demand: Demand { senders: 2, rate: 10, hot_share: 0 },
-  }
+import ./simulator/tests/setups {
+  DrawnMove, DrawnOutage, DrawnPin, Faults, Few, Tenths, bad_weather, crash, maintain,
+  maintenance_in_a_storm, maintenance_in_clear_weather, move, pinning, planned_crashes,
+  planned_moves, small, sparse, with_every_fault, with_pins,
 }
-
-const bad_weather = Weather { loss: 30, repeat: 30, delay: 30, max_delay: 4s }
+import ./workload { Demand }
 
 // Checks the invoices on the disks against the scenario's usage, and the history against its moves,
 // without the audit's help.
@@ -62,10 +54,7 @@ test "all usage is billed once, over a bad network" (seed: Int) {
 }
 
 test "records that go to a former owner are billed by the new one" {
-  scenario = Scenario {
-    ..small(1),
-    moves: [PlannedMove { shard: ShardId(0), to: NodeId(2), time: 1s }],
-  }
+  scenario = Scenario { ..small(1), moves: [move(0, 2, 1s)] }
 
   outcome = run(scenario)
   expect_sound(scenario, outcome)
@@ -87,21 +76,15 @@ test "a move and a crash that straddle the close leave one invoice per account" 
   victims = each([0, 0], [1, 1], [0, 1])
   scenario = Scenario {
     ..small(crash_at.ms()),
-    moves: [PlannedMove { shard: ShardId(0), to: NodeId(1), time: move_at }],
-    crashes: victims.map(node => PlannedCrash { node: NodeId(node), time: crash_at, downtime: 4s }),
+    moves: [move(0, 1, move_at)],
+    crashes: victims.map(node => crash(node, crash_at, 4s)),
   }
 
   expect_sound(scenario, run(scenario))
 }
 
 test "a node stays down until the last of its overlapping crashes is over" {
-  crashes = [(1s, 20s), (2s, 1s)].map(((time, downtime)) => PlannedCrash {
-    node: NodeId(0),
-    time,
-    downtime,
-  })
-
-  scenario = Scenario { ..small(1), crashes }
+  scenario = Scenario { ..small(1), crashes: [crash(0, 1s, 20s), crash(0, 2s, 1s)] }
   outcome = run(scenario)
   expect_sound(scenario, outcome)
   expect outcome.counts.crashes == 1 and outcome.invoices[0].time >= 21s
@@ -193,9 +176,6 @@ test "every close of a cycle with usage has a straddle, and nothing else crashes
   expect Set.of(closes) == Set.of([3s, 6s, 9s])
 }
 
-// Two accounts are in shards 0 and 8 of 16, which start on nodes 0 and 2.
-const sparse = Layout { nodes: 3, shards: 16, accounts: 2, cycle_length: 3s }
-
 test "a straddle moves any shard that has an account, and no other" {
   var moved = Set<ShardId>()
   for seed in 0..20 {
@@ -218,18 +198,14 @@ test "there's no straddle while only empty shards have a running owner, but they
     ..small(seed),
     layout: sparse,
     straddles: true,
-    crashes: [0, 2].map(node => PlannedCrash { node: NodeId(node), time: 1s, downtime: 10s }),
-    moves: [PlannedMove { shard: ShardId(1), to: NodeId(2), time: 0.5s }],
+    crashes: [0, 2].map(node => crash(node, 1s, 10s)),
+    moves: [move(1, 2, 0.5s)],
   }
 
   outcome = run(scenario)
   expect_sound(scenario, outcome)
   expect outcome.counts.crashes == 2 and outcome.counts.moves == 1
   expect receivers_of(ShardId(1), outcome) == [NodeId(2)]
-}
-
-fn pinning(layout: Layout, pins: [(Int, Int)]) -> Layout {
-  Layout { ..layout, pins: Map.of(pins, ((shard, node)) => (ShardId(shard), NodeId(node))) }
 }
 
 test "a straddle picks among the shards that aren't pinned" (seed: Int) {
@@ -314,11 +290,7 @@ test "each copy that the network makes of a message arrives, however late" {
 }
 
 test "a planned move waits for its shard's owner to restart" {
-  scenario = Scenario {
-    ..small(1),
-    crashes: [PlannedCrash { node: NodeId(0), time: 1s, downtime: 20s }],
-    moves: [PlannedMove { shard: ShardId(0), to: NodeId(1), time: 2s }],
-  }
+  scenario = Scenario { ..small(1), crashes: [crash(0, 1s, 20s)], moves: [move(0, 1, 2s)] }
 
   outcome = run(scenario)
   expect_sound(scenario, outcome)
@@ -336,35 +308,27 @@ fn receivers_of(shard: ShardId, outcome: Outcome) -> List<NodeId> {
 test "planned moves that wait for a restart keep their order" {
   scenario = Scenario {
     ..small(1),
-    crashes: [PlannedCrash { node: NodeId(0), time: 1s, downtime: 5s }],
-    moves: [
-      PlannedMove { shard: ShardId(0), to: NodeId(1), time: 2.4s },
-      PlannedMove { shard: ShardId(0), to: NodeId(2), time: 3s },
-    ],
+    crashes: [crash(0, 1s, 5s)],
+    moves: [move(0, 1, 2.4s), move(0, 2, 3s)],
   }
 
   expect receivers_of(ShardId(0), run(scenario)) == [NodeId(1), NodeId(2)]
 }
 
 test "a planned move doesn't miss an owner that's only up for a moment" {
-  crashes = [(1s, 1.1s), (2.4s, 20s)].map(((time, downtime)) => PlannedCrash {
-    node: NodeId(0),
-    time,
-    downtime,
-  })
+  scenario = Scenario {
+    ..small(1),
+    crashes: [crash(0, 1s, 1.1s), crash(0, 2.4s, 20s)],
+    moves: [move(0, 1, 1.5s)],
+  }
 
-  moves: List<PlannedMove> = [PlannedMove { shard: ShardId(0), to: NodeId(1), time: 1.5s }]
-  expect run(Scenario { ..small(1), crashes, moves }).history.any(entry => {
+  expect run(scenario).history.any(entry => {
     entry.event == :adopted(NodeId(1), ShardId(0), 1) and entry.time < 2.4s
   })
 }
 
 test "a backlog of planned moves doesn't fail the audit" {
-  moves = List.filled_by(2000, at => PlannedMove {
-    shard: ShardId(0),
-    to: NodeId((at + 1) % 3),
-    time: 1s,
-  })
+  moves = List.filled_by(2000, at => move(0, (at + 1) % 3, 1s))
 
   scenario = Scenario { ..small(1), moves }
   outcome = run(scenario)
@@ -374,8 +338,8 @@ test "a backlog of planned moves doesn't fail the audit" {
 
 test "faults go on until a planned move or crash that comes after the usage" {
   scenario = each(
-    Scenario { ..small(1), moves: [PlannedMove { shard: ShardId(0), to: NodeId(1), time: 20s }] },
-    Scenario { ..small(1), crashes: [PlannedCrash { node: NodeId(0), time: 20s, downtime: 1s }] },
+    Scenario { ..small(1), moves: [move(0, 1, 20s)] },
+    Scenario { ..small(1), crashes: [crash(0, 20s, 1s)] },
   )
 
   outcome = run(scenario)
@@ -397,9 +361,6 @@ test "a cluster gets two cycles, a minute and a second per node to settle" {
   expect simulation.deadline() == 30s + 6s + 1m + 3s
 }
 
-type Few = Int where 1 <= it <= 5
-type Tenths = Int where 0 <= it <= 60
-
 data Shape {
   nodes: Few,
   shards: Few,
@@ -409,39 +370,21 @@ data Shape {
   cycle_tenths: Tenths,
 }
 
-data Faults {
-  loss: Percent,
-  repeat: Percent,
-  delay: Percent,
-  max_delay: Tenths,
-  crash_every: Tenths,
-  max_downtime: Tenths,
-}
-
 test "the rules hold for any small cluster, with every fault at once" (
   seed: Int,
   shape: Shape,
   faults: Faults,
-  moves: List<(u8, u8, Tenths)>,
+  moves: List<DrawnMove>,
 ) {
   Shape { nodes, shards, accounts, senders, cycles, cycle_tenths } = shape
-  Faults { loss, repeat, delay, .. } = faults
-  scenario = Scenario {
+  calm = Scenario {
     seed,
     layout: Layout { nodes, shards, accounts, cycle_length: 1s + 100ms * cycle_tenths },
     cycles,
     demand: Demand { senders, rate: 10, hot_share: 50 },
-    weather: Weather { loss, repeat, delay, max_delay: 100ms * faults.max_delay },
-    crash_every: 50ms + 100ms * faults.crash_every,
-    max_downtime: 100ms * faults.max_downtime,
-    straddles: true,
-    moves: moves.map(((shard, to, tenths)) => PlannedMove {
-      shard: ShardId(Int(shard) % shards),
-      to: NodeId(Int(to) % nodes),
-      time: 100ms * tenths,
-    }),
   }
 
+  scenario = with_every_fault(calm, faults, moves)
   expect_sound(scenario, run(scenario))
 }
 
@@ -476,26 +419,18 @@ fn outages_in(outcome: Outcome) -> List<Outage> {
   outages
 }
 
-fn planned_crashes(crashes: [(u8, Tenths, Tenths)]) -> List<PlannedCrash> {
-  crashes.map(((node, time, downtime)) => PlannedCrash {
-    node: NodeId(Int(node) % 3),
-    time: 100ms * time,
-    downtime: 100ms * downtime,
-  })
-}
-
 test "a node is down for as long as was planned, and otherwise at most the longest downtime" (
   seed: Int,
   crash_every: Tenths,
   max_downtime: Tenths,
-  crashes: List<(u8, Tenths, Tenths)>,
+  crashes: List<DrawnOutage>,
 ) {
   scenario = Scenario {
     ..small(seed),
     crash_every: 50ms + 100ms * crash_every,
     max_downtime: 100ms * max_downtime,
     straddles: true,
-    crashes: planned_crashes(crashes),
+    crashes: planned_crashes(small(seed).layout, crashes),
   }
 
   outages = outages_in(run(scenario))
@@ -534,11 +469,12 @@ fn next_up(node: NodeId, time: Duration, outages: [Outage]) -> Duration {
 // Chance could explain any spread of nine records, so the nodes make no moves of their own.
 test "each shard's planned moves happen in order, as soon as a running node owns it" (
   seed: Int,
-  moves: List<(u8, u8, Tenths)>,
-  crashes: List<(u8, Tenths, Tenths)>,
+  moves: List<DrawnMove>,
+  crashes: List<DrawnOutage>,
   is_stormy: Bool,
   is_crashy: Bool,
 ) {
+  layout = small(seed).layout
   scenario = Scenario {
     ..small(seed),
     cycles: 1,
@@ -546,12 +482,8 @@ test "each shard's planned moves happen in order, as soon as a running node owns
     weather: if is_stormy { bad_weather } else { Weather {} },
     crash_every: if is_crashy { 20ms } else { none },  // often enough to hit most saves
     max_downtime: 50ms,
-    crashes: planned_crashes(crashes),
-    moves: moves.map(((shard, to, time)) => PlannedMove {
-      shard: ShardId(Int(shard) % 2),
-      to: NodeId(Int(to) % 3),
-      time: 30ms * time,
-    }),
+    crashes: planned_crashes(layout, crashes),
+    moves: planned_moves(Layout { ..layout, shards: 2 }, moves, unit: 30ms),
   }
 
   outcome = run(scenario)
@@ -620,8 +552,8 @@ test "after 15s of clear weather, a running owner has every record that was made
   nodes: Few,
   shards: Few,
   senders: Few,
-  moves: List<(u8, u8, Tenths)>,
-  crashes: List<(u8, Tenths, Tenths)>,
+  moves: List<DrawnMove>,
+  crashes: List<DrawnOutage>,
   loss: Percent?,
 ) {
   layout = Layout { nodes: nodes * 2, shards, accounts: 5, cycle_length: 1s }
@@ -635,16 +567,8 @@ test "after 15s of clear weather, a running owner has every record that was made
     } else {
       Weather {}
     },
-    moves: moves.map(((shard, to, time)) => PlannedMove {
-      shard: ShardId(Int(shard) % shards),
-      to: NodeId(Int(to) % layout.nodes),
-      time: 100ms * time,
-    }),
-    crashes: crashes.map(((node, time, downtime)) => PlannedCrash {
-      node: NodeId(Int(node) % layout.nodes),
-      time: 300ms * time,
-      downtime: 1s * downtime,
-    }),
+    moves: planned_moves(layout, moves),
+    crashes: planned_crashes(layout, crashes, unit: 300ms, downtime_unit: 1s),
   }
 
   outcome = run(scenario)
@@ -660,10 +584,6 @@ test "after 15s of clear weather, a running owner has every record that was made
       }
     }
   }
-}
-
-fn maintain(node: Int, time: Duration, downtime: Duration) -> PlannedMaintenance {
-  PlannedMaintenance { node: NodeId(node), time, downtime }
 }
 
 test "faults go on until a maintenance is due, and the run until it's over" {
@@ -686,7 +606,7 @@ test "a move waits for a maintenance at the same time, but not for the one after
   scenario = Scenario {
     ..small(1),
     maintenance: [maintain(1, 1s, 5s), maintain(1, 1s, 5s)],
-    moves: [1, 2].map(to => PlannedMove { shard: ShardId(0), to: NodeId(to), time: 1s }),
+    moves: [1, 2].map(to => move(0, to, 1s)),
   }
 
   outcome = run(scenario)
@@ -704,9 +624,9 @@ test "a move waits for a maintenance at the same time, but not for the one after
 test "a move from a draining node to one that's down starts from the shard's next owner" {
   scenario = Scenario {
     ..small(1),
-    crashes: [PlannedCrash { node: NodeId(2), time: 0.5s, downtime: 10s }],
+    crashes: [crash(2, 0.5s, 10s)],
     maintenance: [maintain(0, 1s, 1s)],
-    moves: [PlannedMove { shard: ShardId(0), to: NodeId(2), time: 1.1s }],
+    moves: [move(0, 2, 1.1s)],
   }
 
   outcome = run(scenario)
@@ -791,41 +711,15 @@ fn expect_orderly(scenario: Scenario, outcome: Outcome) {
   expect turns.is_empty()
 }
 
-fn maintenance_for(nodes: Int, plans: [(u8, Tenths, Tenths)]) -> List<PlannedMaintenance> {
-  plans.map(((node, time, downtime)) => maintain(Int(node) % nodes, 100ms * time, 100ms * downtime))
-}
-
-fn planned_moves(layout: Layout, moves: [(u8, u8, Tenths)]) -> List<PlannedMove> {
-  moves.map(((shard, to, time)) => PlannedMove {
-    shard: ShardId(Int(shard) % layout.shards),
-    to: NodeId(Int(to) % layout.nodes),
-    time: 100ms * time,
-  })
-}
-
 test "the rules hold through any maintenance, with every fault at once" (
   seed: Int,
   shards: Few,
   faults: Faults,
-  plans: List<(u8, Tenths, Tenths)>,
-  moves: List<(u8, u8, Tenths)>,
-  crashes: List<(u8, Tenths, Tenths)>,
+  turns: List<DrawnOutage>,
+  moves: List<DrawnMove>,
+  crashes: List<DrawnOutage>,
 ) {
-  Faults { loss, repeat, delay, .. } = faults
-  layout = Layout { ..small(seed).layout, shards, accounts: 3 }
-  scenario = Scenario {
-    ..small(seed),
-    layout,
-    cycles: 6,
-    weather: Weather { loss, repeat, delay, max_delay: 100ms * faults.max_delay },
-    crash_every: 50ms + 100ms * faults.crash_every,
-    max_downtime: 100ms * faults.max_downtime,
-    straddles: true,
-    moves: planned_moves(layout, moves),
-    crashes: planned_crashes(crashes),
-    maintenance: maintenance_for(3, plans),
-  }
-
+  scenario = maintenance_in_a_storm(seed, shards, faults, turns, moves, crashes)
   outcome = run(scenario)
   expect_sound(scenario, outcome)
   expect_orderly(scenario, outcome)
@@ -836,20 +730,10 @@ test "in clear weather, a drain ends within 5s and gives no node more than an ev
   others: Few,
   shards: Few,
   repeat: Percent,
-  plans: List<(u8, Tenths, Tenths)>,
-  moves: List<(u8, u8, Tenths)>,
+  turns: List<DrawnOutage>,
+  moves: List<DrawnMove>,
 ) {
-  layout = Layout { ..small(seed).layout, nodes: others + 1, shards: shards * shards }
-  scenario = Scenario {
-    ..small(seed),
-    layout,
-    cycles: 6,
-    demand: Demand { senders: 2, rate: 20, hot_share: 90 },
-    weather: Weather { repeat },
-    moves: planned_moves(layout, moves),
-    maintenance: maintenance_for(layout.nodes, plans),
-  }
-
+  scenario = maintenance_in_clear_weather(seed, others, shards, repeat, turns, moves)
   outcome = run(scenario)
   expect_sound(scenario, outcome)
   expect_orderly(scenario, outcome)
@@ -899,17 +783,6 @@ test "rebalancing gives shards to a node that's back in service" {
   expect run(scenario).history.any(entry => entry.event is :adopted(NodeId(1), _, _))
 }
 
-// Pins some shards, and sends any planned moves of those to their own nodes, as the command line
-// requires.
-fn with_pins(scenario: Scenario, pins: [(u8, u8)]) -> Scenario {
-  Layout { nodes, shards, .. } = scenario.layout
-  layout =
-    pinning(scenario.layout, pins.map(((shard, node)) => (Int(shard) % shards, Int(node) % nodes)))
-  moves =
-    scenario.moves.map(move => PlannedMove { ..move, to: layout.pins.get(move.shard) else move.to })
-  Scenario { ..scenario, layout, moves }
-}
-
 // Checks the rules of pins against a run's history, without the audit's help.
 fn expect_pins_kept(scenario: Scenario, outcome: Outcome) {
   outages = outages_in(outcome)
@@ -944,27 +817,12 @@ test "only a drain takes a pinned shard away, and it comes back, with every faul
   seed: Int,
   shards: Few,
   faults: Faults,
-  pins: List<(u8, u8)>,
-  plans: List<(u8, Tenths, Tenths)>,
-  moves: List<(u8, u8, Tenths)>,
-  crashes: List<(u8, Tenths, Tenths)>,
+  pins: List<DrawnPin>,
+  turns: List<DrawnOutage>,
+  moves: List<DrawnMove>,
+  crashes: List<DrawnOutage>,
 ) {
-  Faults { loss, repeat, delay, .. } = faults
-  layout = Layout { ..small(seed).layout, shards, accounts: 3 }
-  unpinned = Scenario {
-    ..small(seed),
-    layout,
-    cycles: 6,
-    weather: Weather { loss, repeat, delay, max_delay: 100ms * faults.max_delay },
-    crash_every: 50ms + 100ms * faults.crash_every,
-    max_downtime: 100ms * faults.max_downtime,
-    straddles: true,
-    moves: planned_moves(layout, moves),
-    crashes: planned_crashes(crashes),
-    maintenance: maintenance_for(3, plans),
-  }
-
-  scenario = with_pins(unpinned, pins)
+  scenario = with_pins(maintenance_in_a_storm(seed, shards, faults, turns, moves, crashes), pins)
   outcome = run(scenario)
   expect_sound(scenario, outcome)
   expect_orderly(scenario, outcome)
@@ -976,19 +834,10 @@ test "in clear weather, pins don't slow or skew a drain, and their shards are ba
   others: Few,
   shards: Few,
   repeat: Percent,
-  pins: List<(u8, u8)>,
-  plans: List<(u8, Tenths, Tenths)>,
+  pins: List<DrawnPin>,
+  turns: List<DrawnOutage>,
 ) {
-  layout = Layout { ..small(seed).layout, nodes: others + 1, shards: shards * shards }
-  unpinned = Scenario {
-    ..small(seed),
-    layout,
-    cycles: 6,
-    demand: Demand { senders: 2, rate: 20, hot_share: 90 },
-    weather: Weather { repeat },
-    maintenance: maintenance_for(layout.nodes, plans),
-  }
-
+  unpinned = maintenance_in_clear_weather(seed, others, shards, repeat, turns, moves: [])
   scenario = with_pins(unpinned, pins)
   outcome = run(scenario)
   expect_sound(scenario, outcome)
