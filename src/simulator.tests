@@ -1,5 +1,8 @@
 import ./dice { Percent }
 import ./network { Weather }
+import ./simulator/tests/hindsight {
+  Outage, crashes_in, journey_of, outages_in, receivers_of, tenures_of,
+}
 import ./simulator/tests/setups {
   DrawnMove, DrawnOutage, DrawnPin, Faults, Few, Tenths, bad_weather, crash, maintain,
   maintenance_in_a_storm, maintenance_in_clear_weather, move, pinning, planned_crashes,
@@ -34,17 +37,18 @@ fn expect_sound(scenario: Scenario, outcome: Outcome) {
 // Each planned move finds its shard on its node or gets it there, in order, whatever else moves it.
 fn expect_moves_made(scenario: Scenario, outcome: Outcome) {
   for shard, moves in scenario.moves.sorted_by(move => move.time).group_by(move => move.shard) {
-    var owner = scenario.layout.first_owner(shard), done = 0
-    for entry in outcome.history {
-      if entry.event.is_about_other(shard) { continue }
-      if entry.event is :adopted(node, _, _) { owner = node }
-      if entry.event is not :released(_, _, _) { continue }
-      while moves.get(done) is some(move) and move.to == owner and move.time <= entry.time {
+    journey = journey_of(shard, scenario.layout, outcome)
+    var done = 0
+    for step in journey.steps {
+      if step.event is not :released(_, _, _) { continue }
+      while moves.get(done) is some(move)
+          and step.before == :owned_by(move.to)
+          and move.time <= step.time {
         done += 1
       }
     }
 
-    expect moves[done..].all(move => move.to == owner)
+    expect moves[done..].all(move => journey.end == :owned_by(move.to))
   }
 }
 
@@ -133,13 +137,6 @@ test "a straddle crashes a node at each close, in the middle of a move" {
 
   // A move doesn't happen if its giver crashes before saving it.
   expect 10 < moves < 20
-}
-
-fn crashes_in(outcome: Outcome) -> List<(Duration, NodeId)> {
-  outcome.history.filter_map(entry => {
-    :crashed(node, _) = entry.event else return none
-    (entry.time, node)
-  })
 }
 
 // A cycle of 2.8s is closed at 3s too, by the first tick after its end.
@@ -299,12 +296,6 @@ test "a planned move waits for its shard's owner to restart" {
   })
 }
 
-fn receivers_of(shard: ShardId, outcome: Outcome) -> List<NodeId> {
-  outcome.history.filter_map(entry => {
-    if entry.event is :released(_, released, to) and released == shard { to } else { none }
-  })
-}
-
 test "planned moves that wait for a restart keep their order" {
   scenario = Scenario {
     ..small(1),
@@ -401,22 +392,6 @@ test "if messages don't wait for saves, records are lost and shards get two owne
   expect found.any(violation => violation is :two_owners(_))
   expect found.any(violation => violation is :out_of_turn(_, _))
   expect found.any(violation => violation is :no_owner(_)) and found.has(:never_settled)
-}
-
-data Outage { node: NodeId, from: Duration, until: Duration }
-
-fn outages_in(outcome: Outcome) -> List<Outage> {
-  var outages = List<Outage>(), crashed_at = Map<NodeId, Duration>()
-  for entry in outcome.history {
-    if entry.event is :crashed(node, _) { crashed_at[node] = entry.time }
-    if entry.event is :restarted(node) {
-      from = crashed_at.swap_remove(node) else panic("a running node restarted")
-      outages.push(Outage { node, from, until: entry.time })
-    }
-  }
-
-  expect crashed_at.is_empty()
-  outages
 }
 
 test "a node is down for as long as was planned, and otherwise at most the longest downtime" (
@@ -517,33 +492,6 @@ test "each shard's planned moves happen in order, as soon as a running node owns
 
     expect releases.size == done
   }
-}
-
-// A time during which a shard had the same running owner.
-data Tenure { from: Duration, until: Duration }
-
-fn tenures_of(shard: ShardId, layout: Layout, outcome: Outcome) -> List<Tenure> {
-  var tenures = List<Tenure>(), down = Set<NodeId>()
-  var owner: NodeId? = layout.first_owner(shard), since: Duration? = 0s
-  for entry in outcome.history {
-    if entry.event.is_about_other(shard) { continue }
-    match entry.event {
-      :released(_, _, _) => owner = none
-      :adopted(node, _, _) => owner = node
-      :crashed(node, _) => down.add(node)
-      :restarted(node) => _ = down.swap_remove(node)
-      else => {}
-    }
-
-    if owner is some(node) and not down.has(node) {
-      since = since else entry.time
-    } else if since.take() is some(from) {
-      tenures.push(Tenure { from, until: entry.time })
-    }
-  }
-
-  if since is some(from) { tenures.push(Tenure { from, until: outcome.ended_at }) }
-  tenures
 }
 
 // Cycles of a second make each invoice say in which second its records were made and accepted.
@@ -663,9 +611,6 @@ fn expect_orderly(scenario: Scenario, outcome: Outcome) {
   var turns = scenario.maintenance.sorted_by(planned => planned.time)
   var away: NodeId? = none, began_at = 0s, stopped_at: Duration? = none, free_at = 0s
   var down_since = Map<NodeId, Duration>(), up_since = List.filled(layout.nodes, 0s)
-
-  // A shard needs its owner, or both ends of its move.
-  var needs = List.filled_by(layout.shards, at => List.filled(1, layout.first_owner(ShardId(at))))
   for entry in outcome.history {
     match entry.event {
       :began_drain(node) => {
@@ -686,29 +631,34 @@ fn expect_orderly(scenario: Scenario, outcome: Outcome) {
         expect away.take() == node and entry.time == (ends + [due]).max()
         free_at = entry.time
       }
-      :released(giver, shard, to) => {
-        needs[Int(shard)] = [giver, to]
-
+      :released(giver, _, to) => {
         // A move that began before the drain may take 30ms more to be saved.
         if away == giver and entry.time > began_at + 30ms and down_since.get(to) is some(since) {
           expect since >= began_at
         }
       }
-      :adopted(node, shard, _) => needs[Int(shard)] = [node]
       :crashed(node, _) => down_since[node] = entry.time
       :restarted(node) => {
         expect down_since.swap_remove(node) is not none
         up_since[Int(node)] = entry.time
       }
-      :dropped_ledger(_, _) | :invoiced(_, _, _) | :faults_cleared => {}
-    }
-
-    if away is some(node) and stopped_at is not none {
-      expect needs.all(nodes => not nodes.has(node))
+      :adopted(_, _, _) | :dropped_ledger(_, _) | :invoiced(_, _, _) | :faults_cleared => {}
     }
   }
 
   expect turns.is_empty()
+  expect_no_wait_for_a_stop(layout, outcome)
+}
+
+fn expect_no_wait_for_a_stop(layout: Layout, outcome: Outcome) {
+  for at in 0..layout.shards {
+    var stopped: NodeId? = none
+    for step in journey_of(ShardId(at), layout, outcome).steps {
+      if step.event is :stopped(node) { stopped = node }
+      if step.event is :back_in_service(_) { stopped = none }
+      if stopped is some(node) { expect not step.after.needs(node) }
+    }
+  }
 }
 
 test "the rules hold through any maintenance, with every fault at once" (
@@ -787,29 +737,28 @@ test "rebalancing gives shards to a node that's back in service" {
 fn expect_pins_kept(scenario: Scenario, outcome: Outcome) {
   outages = outages_in(outcome)
   for shard, home in scenario.layout.pins {
-    var owner: NodeId? = home, draining: NodeId? = none, began_at = 0s
-    for entry in outcome.history {
-      if entry.event.is_about_other(shard) { continue }
-      match entry.event {
+    journey = journey_of(shard, scenario.layout, outcome)
+    expect journey.start == :owned_by(home) and journey.end == :owned_by(home)
+
+    var draining: NodeId? = none, began_at = 0s
+    for step in journey.steps {
+      match step.event {
         :began_drain(node) => {
           draining = node
-          began_at = entry.time
+          began_at = step.time
         }
         :stopped(_) => draining = none
         :released(giver, _, to) => {
-          expect owner.take() == giver and (draining == giver or to == home)
+          expect step.before == :owned_by(giver) and (draining == giver or to == home)
 
           // A node that has been down for all of the drain can't have answered it.
           expect giver != home
-            or not outages.any(outage => outage.from <= began_at and entry.time <= outage.until)
+            or not outages.any(outage => outage.from <= began_at and step.time <= outage.until)
         }
-        :adopted(node, _, _) => owner = node
-        :invoiced(node, _, _) => { expect owner == node }
+        :invoiced(node, _, _) => { expect step.before == :owned_by(node) }
         else => {}
       }
     }
-
-    expect owner == home
   }
 }
 
