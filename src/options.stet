@@ -2,34 +2,15 @@
 import cli
 import ./custody { NodeId }
 import ./dice { Percent }
-import ./layout { Count, CycleLength, Layout, ShardId }
+import ./layout { Count, Layout, ShardId }
+import ./limits {
+  AccountCount, AccountIndex, CycleCount, CycleTime, Index, Interval, NodeCount, Rate, SenderCount,
+  ShardCount, ShardIndex, Time, max_invoices, max_records,
+}
 import ./network { Weather }
-import ./scenario { PlannedCrash, PlannedMaintenance, PlannedMove, Scenario }
+import ./plans { Pin, PlannedCrash, PlannedMaintenance, PlannedMove }
+import ./scenario { Scenario }
 import ./workload { Demand }
-
-// The limits on a run's size. They catch a few zeros too many, which would use up the memory.
-const max_nodes = 1000
-const max_shards = 100_000
-const max_senders = 100_000
-const max_records = 10_000_000
-const max_invoices = 10_000_000
-const max_time = 2400h
-
-pub type NodeCount = Int where 1 <= it <= max_nodes
-pub type ShardCount = Int where 1 <= it <= max_shards
-pub type SenderCount = Int where 1 <= it <= max_senders
-
-// Past these, one option breaks the limit on records or invoices whatever the others are.
-pub type AccountCount = Int where 1 <= it <= max_invoices
-pub type Rate = Int where 1 <= it <= max_records
-
-pub type CycleCount = Int
-  where 1 <= it <= max_records,
-    "must be 1 to 10000000, the most records (see --rate) or invoices (see --accounts) in a run"
-
-pub type Time = Duration where it <= max_time, "must be at most 2400h"
-pub type CycleTime = CycleLength where it <= max_time, "must be at most 2400h"
-pub type Interval = Time where it >= 1ms, "must be at least 1ms"
 
 pub table Preset | loss: Percent | repeat: Percent | delay: Percent | crash_every: Interval?
     | straddles: Bool {
@@ -46,10 +27,6 @@ pub type Command =
   | trace(Tracing)     // list the moves, closes, crashes and maintenance in order
   | nodes(Viewing)     // show each node's state and shards at some time
   | sweep(Sweeping)    // audit many seeds, and list those that fail
-
-pub type Index = Int where 0 <= it < 1 << 31
-pub type AccountIndex = Int where 0 <= it < max_invoices
-pub type ShardIndex = Int where 0 <= it < max_shards
 
 pub data Listing {
   account: AccountIndex?,  // only this account's
@@ -97,10 +74,10 @@ pub data Options {
   max_delay: Time?,  // the longest that a message is held up (5s by default)
   crash_every: Interval?,  // the average time between crashes, in place of the scenario's
   max_downtime: Time?,  // the longest that a crashed node stays down (10s by default)
-  moves: List<(Index, Index, Time)>,  // also move a shard to a node at this time
-  crashes: List<(Index, Time, Time)>,  // also crash a node at this time, for this long
-  maintenance: List<(Index, Time, Time)>,  // drain a node at this time, then stop it for this long
-  pins: List<(Index, Index)>,  // keep a shard on a node, except during that node's maintenance
+  moves: List<PlannedMove>,  // also move a shard to a node at this time
+  crashes: List<PlannedCrash>,  // also crash a node at this time, for this long
+  maintenance: List<PlannedMaintenance>,  // drain a node at this time, then stop it for this long
+  pins: List<Pin>,  // keep a shard on a node, except during that node's maintenance
   lying_disks: Bool,  // send messages before saves are done, to see the audit fail
 }
 
@@ -122,7 +99,7 @@ pub fn Options.to_scenario(self) -> Scenario {
       shards: @shards,
       accounts: @accounts,
       cycle_length: @cycle_length,
-      pins: Map.of(@pins, ((shard, node)) => (ShardId(shard), NodeId(node))),
+      pins: Map.of(@pins, pin => (pin.shard, pin.node)),
     },
     cycles: @cycles,
     demand: Demand { senders: @senders, rate: @rate, hot_share: @hot },
@@ -136,21 +113,9 @@ pub fn Options.to_scenario(self) -> Scenario {
     max_downtime: @max_downtime else 10s,
     straddles: @scenario.straddles,
     has_lying_disks: @lying_disks,
-    moves: @moves.map(((shard, to, time)) => PlannedMove {
-      shard: ShardId(shard),
-      to: NodeId(to),
-      time,
-    }),
-    crashes: @crashes.map(((node, time, downtime)) => PlannedCrash {
-      node: NodeId(node),
-      time,
-      downtime,
-    }),
-    maintenance: @maintenance.map(((node, time, downtime)) => PlannedMaintenance {
-      node: NodeId(node),
-      time,
-      downtime,
-    }),
+    moves: @moves,
+    crashes: @crashes,
+    maintenance: @maintenance,
   }
 }
 
@@ -180,10 +145,16 @@ pub fn Options.mistake(self) -> LogLine? {
   }
 
   if @pin_mistake() is some(mistake) { return mistake }
-  if @moves.any(move => move.0 >= @shards) { return "--move: SHARD must be below --shards" }
-  if @moves.any(move => move.1 >= @nodes) { return "--move: NODE must be below --nodes" }
-  if @crashes.any(crash => crash.0 >= @nodes) { return "--crash: NODE must be below --nodes" }
-  if @maintenance.any(planned => planned.0 >= @nodes) {
+  if @moves.any(move => Int(move.shard) >= @shards) {
+    return "--move: SHARD must be below --shards"
+  }
+
+  if @moves.any(move => Int(move.to) >= @nodes) { return "--move: NODE must be below --nodes" }
+  if @crashes.any(crash => Int(crash.node) >= @nodes) {
+    return "--crash: NODE must be below --nodes"
+  }
+
+  if @maintenance.any(planned => Int(planned.node) >= @nodes) {
     return "--maintain: NODE must be below --nodes"
   }
 
@@ -198,28 +169,29 @@ pub fn Options.mistake(self) -> LogLine? {
 // cycle that ends in that time is invoiced, even after the usage.
 fn Options.planned_length(self) -> Duration {
   var end = 0s
-  for (_, time, downtime) in @maintenance.sorted_by(((_, time, _)) => time) {
-    end = max(end, time) + downtime
+  for planned in @maintenance.sorted_by(planned => planned.time) {
+    end = max(end, planned.time) + planned.downtime
   }
 
   end = max(end, @cycle_length * @cycles)
-  for (_, _, time) in @moves { end = max(end, time) }
-  for (_, time, downtime) in @crashes { end = max(end, time + downtime) }
+  for move in @moves { end = max(end, move.time) }
+  for crash in @crashes { end = max(end, crash.time + crash.downtime) }
   end + max(@max_downtime else 0s, @max_delay else 0s)
 }
 
 fn Options.pin_mistake(self) -> LogLine? {
-  var pinned = Map<Int, Int>()
-  for (shard, node) in @pins {
-    if shard >= @shards { return "--pin: SHARD must be below --shards" }
-    if node >= @nodes { return "--pin: NODE must be below --nodes" }
-    if pinned.get_or_insert(shard, node) != node {
-      return "--pin: shard {shard} can't be pinned to two different nodes"
+  var pinned = Map<ShardId, NodeId>()
+  for pin in @pins {
+    if Int(pin.shard) >= @shards { return "--pin: SHARD must be below --shards" }
+    if Int(pin.node) >= @nodes { return "--pin: NODE must be below --nodes" }
+    if pinned.get_or_insert(pin.shard, pin.node) != pin.node {
+      return "--pin: shard {Int(pin.shard)} can't be pinned to two different nodes"
     }
   }
 
-  for (shard, to, _) in @moves {
-    if pinned.get(shard) is some(node) and node != to {
+  for move in @moves {
+    if pinned.get(move.shard) is some(home) and home != move.to {
+      (shard, to, node) = (Int(move.shard), Int(move.to), Int(home))
       return "--move: shard {shard} can't go to node {to}, since --pin keeps it on node {node}"
     }
   }

@@ -1,12 +1,8 @@
 // All that decides how a simulation goes.
-import ./custody { NodeId }
-import ./layout { Count, Layout, ShardId }
+import ./layout { Count, Layout }
 import ./network { Weather }
+import ./plans { PlannedCrash, PlannedMaintenance, PlannedMove }
 import ./workload { Demand }
-
-pub data PlannedMove { shard: ShardId, to: NodeId, time: Duration }
-pub data PlannedCrash { node: NodeId, time: Duration, downtime: Duration }
-pub data PlannedMaintenance { node: NodeId, time: Duration, downtime: Duration }
 
 pub data Scenario {
   seed: Int,

@@ -17,7 +17,8 @@ import ./network { Network, Traffic }
 import ./node { Effect }
 import ./notice { Notice }
 import ./observer { Counts, Observer }
-import ./scenario { PlannedMaintenance, PlannedMove, Scenario }
+import ./plans { PlannedMaintenance, PlannedMove }
+import ./scenario { Scenario }
 import ./sender { Sender }
 import ./usage { Cycle, SenderId }
 import ./workload { Usage, Workload }

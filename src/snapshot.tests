@@ -1,6 +1,7 @@
 import ./custody { NodeId }
+import ./plans { PlannedCrash, PlannedMaintenance, PlannedMove }
 import ./report
-import ./scenario { PlannedCrash, PlannedMaintenance, PlannedMove, Scenario }
+import ./scenario { Scenario }
 import ./simulator
 import ./workload { Demand }
 

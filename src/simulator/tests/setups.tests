@@ -3,7 +3,8 @@ import /src/custody { NodeId }
 import /src/dice { Percent }
 import /src/layout { Layout, ShardId }
 import /src/network { Weather }
-import /src/scenario { PlannedCrash, PlannedMaintenance, PlannedMove, Scenario }
+import /src/plans { PlannedCrash, PlannedMaintenance, PlannedMove }
+import /src/scenario { Scenario }
 import /src/workload { Demand }
 
 // Shard 0 has accounts 0 and 1, and starts on node 0.
