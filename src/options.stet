@@ -94,13 +94,7 @@ pub Options is cli.Cli {
 pub fn Options.to_scenario(self) -> Scenario {
   Scenario {
     seed: @seed,
-    layout: Layout {
-      nodes: @nodes,
-      shards: @shards,
-      accounts: @accounts,
-      cycle_length: @cycle_length,
-      pins: Map.of(@pins, pin => (pin.shard, pin.node)),
-    },
+    layout: @layout(),
     cycles: @cycles,
     demand: Demand { senders: @senders, rate: @rate, hot_share: @hot },
     weather: Weather {
@@ -119,71 +113,59 @@ pub fn Options.to_scenario(self) -> Scenario {
   }
 }
 
-// Says what's wrong, if the run is too large, or the options name a seed or a part of the cluster
-// that doesn't exist, or go against a pin.
+fn Options.layout(self) -> Layout {
+  Layout {
+    nodes: @nodes,
+    shards: @shards,
+    accounts: @accounts,
+    cycle_length: @cycle_length,
+    pins: Map.of(@pins, pin => (pin.shard, pin.node)),
+  }
+}
+
+// Says what's wrong with the options, if anything is. Of several mistakes, it's the first that
+// these checks find.
 pub fn Options.mistake(self) -> LogLine? {
+  @size_mistake() else @command_mistake() else @pin_mistake() else @plan_mistake()
+}
+
+// The run would have too many records or invoices.
+fn Options.size_mistake(self) -> LogLine? {
   // A cycle needn't be a whole number of seconds, so this counts millionths of a record.
   if i128(@rate) * @cycles * @cycle_length.micros() > max_records * 1_000_000 {
     return "--rate times --cycles times a cycle's seconds must be at most {max_records} records"
   }
 
-  cycles = @planned_length() / @cycle_length
+  // Every cycle that ends before the run has caught up is invoiced, even after the usage.
+  longest_fault = max(@max_downtime else 0s, @max_delay else 0s)
+  cycles = (@to_scenario().planned_length() + longest_fault) / @cycle_length
   if i128(@accounts) * cycles > max_invoices {
     return "--accounts times {cycles} cycles in the run must be at most {max_invoices} invoices"
-  }
-
-  if @command is :invoices(listing) and listing.account is some(account) and account >= @accounts {
-    return "--account must be below --accounts"
-  }
-
-  if @command is :trace(tracing) and tracing.shard is some(shard) and shard >= @shards {
-    return "--shard must be below --shards"
-  }
-
-  if @command is :sweep(sweeping) and u32.of(Int(@seed) + sweeping.runs - 1) is none {
-    return "--runs goes past the last seed, which is 4294967295"
-  }
-
-  if @pin_mistake() is some(mistake) { return mistake }
-  if @moves.any(move => Int(move.shard) >= @shards) {
-    return "--move: SHARD must be below --shards"
-  }
-
-  if @moves.any(move => Int(move.to) >= @nodes) { return "--move: NODE must be below --nodes" }
-  if @crashes.any(crash => Int(crash.node) >= @nodes) {
-    return "--crash: NODE must be below --nodes"
-  }
-
-  if @maintenance.any(planned => Int(planned.node) >= @nodes) {
-    return "--maintain: NODE must be below --nodes"
-  }
-
-  if not @maintenance.is_empty() and @nodes == 1 {
-    return "--maintain needs at least 2 nodes, so that one can take the other's shards"
   }
 
   none
 }
 
-// How long the run may go on before it catches up, going by what the command line gives. Every
-// cycle that ends in that time is invoiced, even after the usage.
-fn Options.planned_length(self) -> Duration {
-  var end = 0s
-  for planned in @maintenance.sorted_by(planned => planned.time) {
-    end = max(end, planned.time) + planned.downtime
+// The command's own options name an account, a shard or a seed that doesn't exist.
+fn Options.command_mistake(self) -> LogLine? {
+  match @command {
+    :invoices(listing) if listing.account is some(account) and account >= @accounts =>
+      "--account must be below --accounts"
+    :trace(tracing) if tracing.shard is some(shard) and shard >= @shards =>
+      "--shard must be below --shards"
+    :sweep(sweeping) if u32.of(Int(@seed) + sweeping.runs - 1) is none =>
+      "--runs goes past the last seed, which is 4294967295"
+    else => none
   }
-
-  end = max(end, @cycle_length * @cycles)
-  for move in @moves { end = max(end, move.time) }
-  for crash in @crashes { end = max(end, crash.time + crash.downtime) }
-  end + max(@max_downtime else 0s, @max_delay else 0s)
 }
 
+// A pin names a part of the cluster that doesn't exist, or another pin or a move goes against it.
 fn Options.pin_mistake(self) -> LogLine? {
+  layout = @layout()
   var pinned = Map<ShardId, NodeId>()
   for pin in @pins {
-    if Int(pin.shard) >= @shards { return "--pin: SHARD must be below --shards" }
-    if Int(pin.node) >= @nodes { return "--pin: NODE must be below --nodes" }
+    if not layout.has_shard(pin.shard) { return "--pin: SHARD must be below --shards" }
+    if not layout.has_node(pin.node) { return "--pin: NODE must be below --nodes" }
     if pinned.get_or_insert(pin.shard, pin.node) != pin.node {
       return "--pin: shard {Int(pin.shard)} can't be pinned to two different nodes"
     }
@@ -194,6 +176,32 @@ fn Options.pin_mistake(self) -> LogLine? {
       (shard, to, node) = (Int(move.shard), Int(move.to), Int(home))
       return "--move: shard {shard} can't go to node {to}, since --pin keeps it on node {node}"
     }
+  }
+
+  none
+}
+
+// A move, a crash or a maintenance needs a part of the cluster that doesn't exist.
+fn Options.plan_mistake(self) -> LogLine? {
+  layout = @layout()
+  if @moves.any(move => not layout.has_shard(move.shard)) {
+    return "--move: SHARD must be below --shards"
+  }
+
+  if @moves.any(move => not layout.has_node(move.to)) {
+    return "--move: NODE must be below --nodes"
+  }
+
+  if @crashes.any(crash => not layout.has_node(crash.node)) {
+    return "--crash: NODE must be below --nodes"
+  }
+
+  if @maintenance.any(planned => not layout.has_node(planned.node)) {
+    return "--maintain: NODE must be below --nodes"
+  }
+
+  if not @maintenance.is_empty() and @nodes == 1 {
+    return "--maintain needs at least 2 nodes, so that one can take the other's shards"
   }
 
   none

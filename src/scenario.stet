@@ -24,12 +24,25 @@ pub data Scenario {
 
 pub fn Scenario.usage_end(self) -> Duration { @layout.cycle_length * @cycles }
 
-// No fault begins after this. It's past the end of the usage, so that the last close has faults
-// too.
-pub fn Scenario.faults_end(self) -> Duration {
+// No fault begins after this, though one that has begun may go on. It's past the end of the usage,
+// so that the last close has faults too.
+pub fn Scenario.fault_cutoff(self) -> Duration {
   var end = @usage_end() + 1s
   for move in @moves { end = max(end, move.time) }
   for crash in @crashes { end = max(end, crash.time) }
   for planned in @maintenance { end = max(end, planned.time) }
   end
+}
+
+// How long it takes for the usage and every plan to be over, if nothing but another stop holds one
+// up. Unlike `fault_cutoff`, this counts downtimes. It's only for the limit on invoices.
+pub fn Scenario.planned_length(self) -> Duration {
+  var end = 0s
+  for planned in @maintenance.sorted_by(planned => planned.time) {
+    end = max(end, planned.time) + planned.downtime
+  }
+
+  for move in @moves { end = max(end, move.time) }
+  for crash in @crashes { end = max(end, crash.time + crash.downtime) }
+  max(end, @usage_end())
 }

@@ -89,7 +89,7 @@ fn Simulation.new(scenario: Scenario) -> Simulation {
     network: Network(Dice(seed, :network), scenario.weather),
     machines: List.filled_by(layout.nodes, id => Machine(NodeId(id), layout)),
     disk_dice: Dice(seed, :disks),
-    quiet_at: scenario.faults_end() + scenario.weather.longest_trip(),
+    quiet_at: scenario.fault_cutoff() + scenario.weather.longest_trip(),
     crashes: Crashes(seed, layout),
     moves: Moves(layout),
     maintenance: Maintenance(layout),
@@ -109,7 +109,7 @@ fn Simulation.new(scenario: Scenario) -> Simulation {
     simulation.agenda.add(crash.time, :planned_crash(crash.node, crash.downtime))
   }
 
-  simulation.agenda.add(scenario.faults_end(), :clear_up)
+  simulation.agenda.add(scenario.fault_cutoff(), :clear_up)
   simulation
 }
 

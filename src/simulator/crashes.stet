@@ -48,7 +48,7 @@ fn Simulation.restart(edit self, id: NodeId) {
 fn Simulation.schedule_random_crash(edit self) {
   average = @scenario.crash_every else return
   time = @now + @crashes.dice.time_between(1ms, average * 2)
-  if time < @scenario.faults_end() { @agenda.add(time, :random_crash) }
+  if time < @scenario.fault_cutoff() { @agenda.add(time, :random_crash) }
 }
 
 fn Simulation.random_crash(edit self) {

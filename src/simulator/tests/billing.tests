@@ -128,7 +128,7 @@ test "after 15s of clear weather, a running owner has every record that was made
 
   outcome = run(scenario)
   expect_sound(scenario, outcome)
-  clear_from = if loss is none { 0s } else { scenario.faults_end() + bad_weather.longest_trip() }
+  clear_from = if loss is none { 0s } else { scenario.fault_cutoff() + bad_weather.longest_trip() }
   tenures = List.filled_by(shards, at => tenures_of(ShardId(at), layout, outcome))
   for issued in outcome.invoices {
     for line in issued.invoice.lines {
