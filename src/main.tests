@@ -1,5 +1,7 @@
 // These tests run the real main.
 import server/scenarios { CommandResult, run_command, start_command }
+import ./network { default_max_delay }
+import ./scenario { default_max_downtime }
 
 const tiny = "--nodes 2 --shards 2 --accounts 2 --cycles 2 --cycle-length 2s --rate 2"
 
@@ -133,6 +135,14 @@ test "the help offers no range that goes past a limit" with scenarios {
     for (option, range) in ranges {
       expect help.lines().any(line => line.starts_with("  {option} ") and line.contains(range))
     }
+  })
+}
+
+test "the help gives the real defaults of the longest delay and downtime" with scenarios {
+  with_tool(() => {
+    help = run_command("--help").stdout
+    expect help.contains("a message is held up ({default_max_delay} by default)")
+    expect help.contains("a crashed node stays down ({default_max_downtime} by default)")
   })
 }
 

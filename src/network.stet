@@ -1,11 +1,13 @@
 // The simulated network, which decides the fate of each message.
 import ./dice { Dice, Percent }
 
+pub const default_max_delay = 5s
+
 pub data Weather {
-  loss: Percent = 0,         // of messages never arrive
-  repeat: Percent = 0,       // of the rest arrive twice
-  delay: Percent = 0,        // of arrivals are held up
-  max_delay: Duration = 5s,  // for this long at most
+  loss: Percent = 0,                        // of messages never arrive
+  repeat: Percent = 0,                      // of the rest arrive twice
+  delay: Percent = 0,                       // of arrivals are held up
+  max_delay: Duration = default_max_delay,  // for this long at most
 }
 
 // Even in fine weather a message takes a while, so that two may overtake each other.

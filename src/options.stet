@@ -7,9 +7,9 @@ import ./limits {
   AccountCount, AccountIndex, CycleCount, CycleTime, Index, Interval, NodeCount, Rate, SenderCount,
   ShardCount, ShardIndex, Time, max_invoices, max_records,
 }
-import ./network { Weather }
+import ./network { Weather, default_max_delay }
 import ./plans { Pin, PlannedCrash, PlannedMaintenance, PlannedMove }
-import ./scenario { Scenario }
+import ./scenario { Scenario, default_max_downtime }
 import ./workload { Demand }
 
 pub table Preset | loss: Percent | repeat: Percent | delay: Percent | crash_every: Interval?
@@ -91,6 +91,9 @@ pub Options is cli.Cli {
   pins as "--pin SHARD NODE"
 }
 
+// The longest delay and downtime get their defaults here and not in Options, because the limit on
+// invoices counts them only if they were given. So their help has to spell the defaults out, and a
+// test keeps it in step.
 pub fn Options.to_scenario(self) -> Scenario {
   Scenario {
     seed: @seed,
@@ -101,10 +104,10 @@ pub fn Options.to_scenario(self) -> Scenario {
       loss: @loss else @scenario.loss,
       repeat: @repeat else @scenario.repeat,
       delay: @delay else @scenario.delay,
-      max_delay: @max_delay else 5s,
+      max_delay: @max_delay else default_max_delay,
     },
     crash_every: @crash_every else @scenario.crash_every,
-    max_downtime: @max_downtime else 10s,
+    max_downtime: @max_downtime else default_max_downtime,
     straddles: @scenario.straddles,
     has_lying_disks: @lying_disks,
     moves: @moves,

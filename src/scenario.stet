@@ -4,6 +4,8 @@ import ./network { Weather }
 import ./plans { PlannedCrash, PlannedMaintenance, PlannedMove }
 import ./workload { Demand }
 
+pub const default_max_downtime = 10s
+
 pub data Scenario {
   seed: Int,
   layout: Layout,
@@ -11,7 +13,7 @@ pub data Scenario {
   demand: Demand,
   weather: Weather = Weather {},
   crash_every: Duration? = none,  // the average time between random crashes
-  max_downtime: Duration = 10s,
+  max_downtime: Duration = default_max_downtime,
   straddles: Bool = false,  // whether a move and a crash are aimed at each cycle's close
   moves: List<PlannedMove> = [],
   crashes: List<PlannedCrash> = [],
