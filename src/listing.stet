@@ -3,6 +3,7 @@ import json { Json }
 import unicode
 import ./machine { Issued }
 import ./options { Listing }
+import ./times { seconds, shown_ms }
 import ./usage { Line }
 
 pub fn text(all: [Issued], wanted: Listing) -> Text {
@@ -33,9 +34,6 @@ fn overview(chosen: [Issued]) -> Text {
 
   unicode.format_table(rows, [:right; 7])
 }
-
-// Writes a simulated time with a fixed number of places, so that a column of them lines up.
-pub fn seconds(time: Duration) -> Text { "{time.ms() / 1000}.{(time.ms() % 1000).zero_pad(3)}s" }
 
 fn itemized(issued: Issued) -> Text {
   invoice = issued.invoice
@@ -69,7 +67,7 @@ fn json_line(issued: Issued) -> Text {
     cycle: invoice.cycle,
     total: invoice.total,
     node: Int(issued.node),
-    issued_ms: issued.time.ms(),
+    issued_ms: shown_ms(issued.time),
     lines: invoice.lines.map(line => line_json(line)),
   }) + "\n"
 }

@@ -2,8 +2,8 @@
 import unicode
 import ./history { DrainSummary, drains_in }
 import ./layout { ShardId }
-import ./listing { seconds }
 import ./simulator { Outcome }
+import ./times { seconds }
 
 pub fn summary(outcome: Outcome) -> Text {
   var rows: List<List<Text>> = [["cycle", "invoices", "records", "late", "units", "busiest node"]]

@@ -1,6 +1,7 @@
 // The cluster as it was at one moment of a run, going by the run's history.
 import ./history { Entry }
 import ./layout { Layout, ShardId }
+import ./times { shown_ms }
 
 type Duty = serving | draining | stopped
 
@@ -38,8 +39,7 @@ fn nodes_at(layout: Layout, history: [Entry], time: Duration) -> List<NodeView> 
   }
 
   for entry in history {
-    // This goes by the time that the trace prints, which is rounded down.
-    if entry.time.ms() > time.ms() { break }
+    if shown_ms(entry.time) > shown_ms(time) { break }
     match entry.event {
       :released(id, shard, _) => _ = nodes[Int(id)].shards.swap_remove(shard)
       :adopted(id, shard, _) => nodes[Int(id)].shards.add(shard)
