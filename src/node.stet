@@ -71,6 +71,7 @@ fn Node.others(self) -> List<NodeId> {
   List.filled_by(@layout.nodes, id => NodeId(id)).filter(id => id != @id)
 }
 
+// allow(slow-guard): `fits` only loops over a search's shards, and so does answering that search.
 pub fn Node.receive(edit self, take message: ToNode) -> List<Effect> {
   require message.fits(@layout)
 
