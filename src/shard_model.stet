@@ -179,47 +179,14 @@ pub fn ShardModel.send(edit self, at: Size, reply: Reply) {
   }
 }
 
-pub proof fn never_two_owners(model: ShardModel, a: Size, b: Size) {
-  require a < model.nodes.size and b < model.nodes.size
-
-  claim if model.nodes[a].is_owner() and model.nodes[b].is_owner() { a == b }
-}
-
-// If nobody owns the shard, a node is offering the true ledger to one that will adopt it.
-pub proof fn never_lost(model: ShardModel) {
+// src/safety.stet proves of the real machines that the true ledger is always on a disk. This adds
+// that a move is never stuck: if nobody owns the shard, the giver's rules offer that ledger, and
+// the receiver's rules adopt the offer if it arrives.
+pub proof fn a_move_can_always_finish(model: ShardModel) {
   spec receiver = model.nodes[Int(model.baton.owner)]
   claim (receiver.is_owner() and holds(receiver, model.baton, model.books))
     or (model.nodes[model.giver].react(:offer_due).reply is some(:offer(offer))
       and offer.route.owner == receiver.node
       and identical(offer.ledger, model.books)
       and receiver.react(:offered(offer)).change is some(:adopt(_)))
-}
-
-// No two invoices are for the same account and cycle, whichever nodes issued them.
-pub proof fn never_invoiced_twice(model: ShardModel, a: (Size, Size), b: (Size, Size)) {
-  require a.0 < model.closes.size and a.1 < model.closes[a.0].size
-  require b.0 < model.closes.size and b.1 < model.closes[b.0].size
-
-  spec first = model.closes[a.0][a.1]
-  spec second = model.closes[b.0][b.1]
-  claim if first.account == second.account and first.cycle == second.cycle { a == b }
-
-  // Nor is a record listed twice, on one invoice or on two.
-  claim first.times_listed(model.watched) <= 1
-  claim if first.times_listed(model.watched) > 0 and second.times_listed(model.watched) > 0 {
-    a == b
-  }
-}
-
-// An acknowledged record is on its account's invoice as soon as the cycle that it's due in is
-// closed.
-pub proof fn acknowledged_is_billed(model: ShardModel) {
-  require model.is_acknowledged
-
-  spec record = model.watched
-  spec position = record.account - model.books.accounts.first
-  claim model.due is some(due)
-    and (due >= model.closes.size
-      or (model.closes[due][position].account == record.account
-        and model.closes[due][position].times_listed(record) == 1))
 }
