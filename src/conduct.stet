@@ -64,7 +64,7 @@ pub spec fn after_effect(state: State, effect: Effect, past: Past) -> State? {
     }
     :save_notice(notice) => {
       if notice.number <= state.notice.number { return none }
-      if not any message in past.heard { message.brings(notice) } { return none }
+      if not any message in past.heard { message.carried_notice() == notice } { return none }
       State { ..state, notice }
     }
     :send(packet) => if may_send(state, packet, past) { state } else { none }

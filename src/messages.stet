@@ -41,7 +41,10 @@ pub fn ToNode.fits(self, layout: Layout) -> Bool {
   }
 }
 
-pub spec fn ToNode.brings(self, notice: Notice) -> Bool {
-  self is :load(_, brought) | :notice(brought) | :leaving(brought) | :reclaim(_, brought)
-    and brought == notice
+// The notice that a message carries, which its receiver may learn.
+pub spec fn ToNode.carried_notice(self) -> Notice? {
+  match self {
+    :load(_, notice) | :notice(notice) | :leaving(notice) | :reclaim(_, notice) => notice
+    :submit(_) | :search(_) | :offer(_, _) | :confirm(_, _) | :promise(_) => none
+  }
 }

@@ -9,7 +9,7 @@ import ./promises { is_well_informed, promises_are_kept }
 // The node is draining, going by its disk, or has heard a newer notice that says to.
 pub spec fn is_told_to_drain(state: State, past: Past) -> Bool {
   state.notice.away == past.node or any message in past.heard {
-    message is :load(_, notice) | :notice(notice) | :leaving(notice) | :reclaim(_, notice)
+    message.carried_notice() is some(notice)
       and notice.number > state.notice.number
       and notice.away == past.node
   }

@@ -19,12 +19,8 @@ pub spec fn is_clear(state: State, latest: Notice) -> Bool {
 
 // The message is about no maintenance that has yet to begin.
 pub spec fn is_timely(message: ToNode, latest: Notice) -> Bool {
-  match message {
-    :load(_, notice) | :notice(notice) | :leaving(notice) | :reclaim(_, notice) =>
-      is_issued(notice, latest)
-    :promise(promise) => promise.number <= latest.number
-    :submit(_) | :search(_) | :offer(_, _) | :confirm(_, _) => true
-  }
+  if message.carried_notice() is some(notice) { return is_issued(notice, latest) }
+  if message is :promise(promise) { promise.number <= latest.number } else { true }
 }
 
 // The node has heard only notices that were issued, and offers that were meant for it.
