@@ -172,7 +172,9 @@ pub proof fn replay_saves(state: State, effects: [Effect], past: Past) {
   if effects.size > 0 { replay_saves(state, effects[..effects.size - 1], past) }
 }
 
-pub proof fn replay_notices(state: State, effects: [Effect], past: Past) {
+// A node may always tell the others its load, that it's leaving or that it wants its pinned shards,
+// if the message has the notice that's on its disk. That leaves the disk as it was.
+pub proof fn replay_broadcasts(state: State, effects: [Effect], past: Past) {
   require every effect in effects {
     (effect is :send(:to_node(_, :load(_, notice) | :leaving(notice))) and notice == state.notice)
       or (effect is :send(:to_node(_, :reclaim(node, told)))
@@ -181,5 +183,5 @@ pub proof fn replay_notices(state: State, effects: [Effect], past: Past) {
 
   claim leads(state, effects, past, state)
 
-  if effects.last() is some(last) { replay_notices(state, effects[..effects.size - 1], past) }
+  if effects.last() is some(last) { replay_broadcasts(state, effects[..effects.size - 1], past) }
 }

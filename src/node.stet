@@ -2,7 +2,7 @@
 // what happened, and returns what to do about it.
 import ./balancer { Balancer }
 import ./conduct {
-  Past, State, is_state_of, leads, may_give, replay_joined, replay_later, replay_notices,
+  Past, State, is_state_of, leads, may_give, replay_broadcasts, replay_joined, replay_later,
 }
 import ./custody { Change, Custody, Event, NodeId, Reply }
 import ./drain { Drain, Promise }
@@ -266,7 +266,7 @@ pub fn Node.tick(edit self, now: Duration) -> List<Effect> {
   }
 
   requests = @reclaim()
-  proof replay_notices(@state(), requests, past)
+  proof replay_broadcasts(@state(), requests, past)
   effects.append(requests)
 
   moving = if @is_draining() { @continue_drain(now) } else { @rebalance(now) }
@@ -339,7 +339,7 @@ fn Node.rebalance(edit self, now: Duration) -> List<Effect> {
     some(:announce(load)) => {
       sends = @others().map(id => Effect.send(:to_node(id, :load(load, @notice))))
       prove every past: Past { leads(@state(), sends, past, @state()) } by {
-        replay_notices(@state(), sends, past)
+        replay_broadcasts(@state(), sends, past)
       }
 
       sends

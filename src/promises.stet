@@ -5,8 +5,7 @@ import ./messages { ToNode }
 import ./node { Effect }
 import ./notice { Notice }
 
-// The notice is the latest, or is older.
-pub spec fn is_issued(notice: Notice, latest: Notice) -> Bool {
+pub spec fn is_latest_or_older(notice: Notice, latest: Notice) -> Bool {
   notice == latest or notice.number < latest.number
 }
 
@@ -19,13 +18,13 @@ pub spec fn is_clear(state: State, latest: Notice) -> Bool {
 
 // The message is about no maintenance that has yet to begin.
 pub spec fn is_timely(message: ToNode, latest: Notice) -> Bool {
-  if message.carried_notice() is some(notice) { return is_issued(notice, latest) }
+  if message.carried_notice() is some(notice) { return is_latest_or_older(notice, latest) }
   if message is :promise(promise) { promise.number <= latest.number } else { true }
 }
 
-// The node has heard only notices that were issued, and offers that were meant for it.
+// The node has heard only notices that were really given, and offers that were meant for it.
 pub spec fn is_well_informed(state: State, past: Past, latest: Notice) -> Bool {
-  is_issued(state.notice, latest)
+  is_latest_or_older(state.notice, latest)
     and (every custody in state.shards { custody.node == past.node })
     and every message in past.heard {
       is_timely(message, latest)

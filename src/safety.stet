@@ -11,7 +11,7 @@ import ./machine { Machine }
 import ./messages { Packet, Search }
 import ./notice { Notice }
 import ./pinning { is_told_to_drain, owns, pins_are_kept }
-import ./promises { is_clear, is_issued, is_timely, is_well_informed, promises_are_kept }
+import ./promises { is_clear, is_latest_or_older, is_timely, is_well_informed, promises_are_kept }
 import ./usage { Cycle, Invoice, Record }
 import ./witness { Witness, copies }
 
@@ -52,7 +52,7 @@ pub type Cluster {
       == Int(0 <= cycle < @witness.model.closes.size)
   }
 
-  claim every machine in @machines { is_issued(machine.notice, @notice) }
+  claim every machine in @machines { is_latest_or_older(machine.notice, @notice) }
   claim every packet in @witness.sent { is_true_of(packet, @machines, @notice) }
   claim if @stopped is some(at) { is_safely_stopped(at, @machines, @notice) }
 

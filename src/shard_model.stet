@@ -28,7 +28,7 @@ pub type ShardModel {
 }
   claim every at, custody in @nodes { Int(custody.node) == at }
   claim 0 <= Int(@baton.owner) < @nodes.size and 0 <= @giver < @nodes.size
-  claim every custody in @nodes { is_issued(custody.route, @baton) }
+  claim every custody in @nodes { is_baton_or_older(custody.route, @baton) }
 
   // Only the latest move's receiver can be an owner, and it has the true ledger.
   claim every custody in @nodes {
@@ -73,8 +73,7 @@ spec fn is_full_set(invoices: [Invoice], accounts: Accounts, cycle: Cycle) -> Bo
   }
 }
 
-// The route is the latest move's, or is older.
-spec fn is_issued(route: Route, baton: Route) -> Bool {
+spec fn is_baton_or_older(route: Route, baton: Route) -> Bool {
   route == baton or route.epoch < baton.epoch
 }
 
@@ -90,7 +89,7 @@ spec fn is_harmless(
   baton: Route,
   books: Ledger,
 ) -> Bool {
-  is_issued(route, baton)
+  is_baton_or_older(route, baton)
     and 0 <= Int(route.owner) < nodes.size
     and (nodes[Int(route.owner)].route.epoch >= route.epoch
       or (route == baton and identical(ledger, books)))
