@@ -1,8 +1,16 @@
-// A list of records and a set of ids that are cheap to copy. A ledger is copied for each offer and
-// each restart, and only grows, so its copies share their pages until one of them changes a page.
+// A list of records and a set of ids that are cheap to copy, since a ledger is copied for each
+// offer and each restart. Two ideas keep them fast:
 //
-// New items go in the last page, which is small, so the first change after a copy is cheap too.
-// Full pages are joined into ever larger ones, so there are never more than a few.
+// - Pages make a copy cheap. Copies share their pages until one of them changes a page. New items
+//   go in the last page, which is small, so the first change after a copy is cheap too. Full pages
+//   are joined into ever larger ones, so there are never more than a few.
+// - Volumes keep the set quick as it grows, since it never forgets an id. Each holds one range of
+//   sequence numbers, in pages of its own. Senders number their records in order, so a run only
+//   searches and joins the pages of a few recent volumes.
+//
+// The set needs both. Without volumes, every new id is looked for among all the old ones, and a
+// long run with a few senders takes about 15% more time. Without pages, the first change after a
+// copy would copy a whole volume, and with many senders one volume has all of a run's ids.
 import ./usage { Record, RecordId }
 
 const sequences_per_volume = 8192
@@ -14,6 +22,10 @@ const ids_per_page = 4096
 // A page is joined to the one before, unless that's this many times as large. So a large page
 // seldom changes, and copying it then costs little for each item that's added.
 const page_ratio = 8
+
+fn should_join(page_sizes: [Int]) -> Bool {
+  page_sizes.last_items(2) is [before, last] and before < last * page_ratio
+}
 
 pub type RecordList { pages: List<Frozen<List<Record>>> = [] }
 
@@ -59,7 +71,6 @@ fn RecordList.join_pages(edit self) {
   }
 }
 
-// Senders number their records in order, so new ids go in a few recent volumes.
 pub type IdSet { volumes: Map<Int, Frozen<Volume>> = Map() }
 
 pub fn IdSet.new() -> IdSet { IdSet {} }
@@ -77,7 +88,11 @@ pub fn IdSet.add(edit self, id: RecordId) {
 
 fn volume_of(id: RecordId) -> Int { id.sequence / sequences_per_volume }
 
-// The ids in one range of sequence numbers. With many senders, that's all the ids of a run.
+// The ids in one range of sequence numbers.
+//
+// It's paged just as a RecordList is, but the proof needs `add` and `join_pages` written out for
+// each. A list's joins have to keep its order, and a set's its members. One generic loop couldn't
+// state either, so the two share only `should_join`.
 type Volume { pages: List<Frozen<Set<RecordId>>> = [] }
 
 fn Volume.has(self, id: RecordId) -> Bool { @pages.any(page => page.value.has(id)) }
@@ -100,8 +115,4 @@ fn Volume.join_pages(edit self) {
     last = @pages.remove(@pages.size - 1)
     @pages[@pages.size - 1].edit_value(page => page.add_all(last.value))
   }
-}
-
-fn should_join(page_sizes: [Int]) -> Bool {
-  page_sizes.last_items(2) is [before, last] and before < last * page_ratio
 }
