@@ -97,7 +97,13 @@ pub Options is cli.Cli {
 pub fn Options.to_scenario(self) -> Scenario {
   Scenario {
     seed: @seed,
-    layout: @layout(),
+    layout: Layout {
+      nodes: @nodes,
+      shards: @shards,
+      accounts: @accounts,
+      cycle_length: @cycle_length,
+      pins: Map.of(@pins, pin => (pin.shard, pin.node)),
+    },
     cycles: @cycles,
     demand: Demand { senders: @senders, rate: @rate, hot_share: @hot },
     weather: Weather {
@@ -116,24 +122,18 @@ pub fn Options.to_scenario(self) -> Scenario {
   }
 }
 
-fn Options.layout(self) -> Layout {
-  Layout {
-    nodes: @nodes,
-    shards: @shards,
-    accounts: @accounts,
-    cycle_length: @cycle_length,
-    pins: Map.of(@pins, pin => (pin.shard, pin.node)),
-  }
-}
-
 // Says what's wrong with the options, if anything is. Of several mistakes, it's the first that
 // these checks find.
 pub fn Options.mistake(self) -> LogLine? {
-  @size_mistake() else @command_mistake() else @pin_mistake() else @plan_mistake()
+  scenario = @to_scenario()
+  @size_mistake(scenario)
+    else @command_mistake()
+    else @pin_mistake(scenario.layout)
+    else @plan_mistake(scenario.layout)
 }
 
 // The run would have too many records or invoices.
-fn Options.size_mistake(self) -> LogLine? {
+fn Options.size_mistake(self, scenario: Scenario) -> LogLine? {
   // A cycle needn't be a whole number of seconds, so this counts millionths of a record.
   if i128(@rate) * @cycles * @cycle_length.micros() > max_records * 1_000_000 {
     return "--rate times --cycles times a cycle's seconds must be at most {max_records} records"
@@ -141,7 +141,7 @@ fn Options.size_mistake(self) -> LogLine? {
 
   // Every cycle that ends before the run has caught up is invoiced, even after the usage.
   longest_fault = max(@max_downtime else 0s, @max_delay else 0s)
-  cycles = (@to_scenario().planned_length() + longest_fault) / @cycle_length
+  cycles = (scenario.planned_length() + longest_fault) / @cycle_length
   if i128(@accounts) * cycles > max_invoices {
     return "--accounts times {cycles} cycles in the run must be at most {max_invoices} invoices"
   }
@@ -163,8 +163,7 @@ fn Options.command_mistake(self) -> LogLine? {
 }
 
 // A pin names a part of the cluster that doesn't exist, or another pin or a move goes against it.
-fn Options.pin_mistake(self) -> LogLine? {
-  layout = @layout()
+fn Options.pin_mistake(self, layout: Layout) -> LogLine? {
   var pinned = Map<ShardId, NodeId>()
   for pin in @pins {
     if not layout.has_shard(pin.shard) { return "--pin: SHARD must be below --shards" }
@@ -185,8 +184,7 @@ fn Options.pin_mistake(self) -> LogLine? {
 }
 
 // A move, a crash or a maintenance needs a part of the cluster that doesn't exist.
-fn Options.plan_mistake(self) -> LogLine? {
-  layout = @layout()
+fn Options.plan_mistake(self, layout: Layout) -> LogLine? {
   if @moves.any(move => not layout.has_shard(move.shard)) {
     return "--move: SHARD must be below --shards"
   }
